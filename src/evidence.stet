@@ -1,7 +1,7 @@
 // What one node of the context tree knows about the bins that followed its context.
 must not panic
 
-import ./probability { Probability, one }
+import ./probability { Probability, fraction_bits, one }
 
 // Both counts are halved when their sum reaches this, which keeps an estimate above 2^-31.
 const count_limit = one / 2
@@ -18,23 +18,25 @@ type Weight = u32 where min_weight <= it <= one - min_weight
 pub type Evidence { bins: Count = 0, spikes: Count = 0, weight: Weight = one / 2 }
   claim @spikes <= @bins
 
+pub fn Evidence.new() -> Evidence { Evidence {} }
+
 // The Krichevsky-Trofimov estimate of a spike: (spikes + 1/2) / (bins + 1).
 pub inline fn Evidence.estimate(self) -> Probability {
-  (2 * Int(@spikes) + 1) * (one / 2) / (Int(@bins) + 1)
+  Int((2 * u64(@spikes) + 1) * (one / 2) / (u64(@bins) + 1))
 }
 
 // Averages this node's estimate with the prediction of the longer contexts.
 pub inline fn Evidence.mix(self, own: Probability, deeper: Probability) -> Probability {
   claim min(own, deeper) <= result <= max(own, deeper)
 
-  (Int(@weight) * own + (one - Int(@weight)) * deeper) / one
+  (Int(@weight) * own + (one - Int(@weight)) * deeper) >> fraction_bits
 }
 
 // Bayes' rule: multiplies the weight by how much likelier `own` made the outcome than `mixed` did.
 pub inline fn Evidence.reweigh(edit self, own: Probability, mixed: Probability, is_spike: Bool) {
-  own_share = if is_spike { own } else { one - own }
-  mixed_share = if is_spike { mixed } else { one - mixed }
-  weight = (Int(@weight) * own_share + mixed_share / 2) / mixed_share
+  own_share = u64(if is_spike { own } else { one - own })
+  mixed_share = u64(if is_spike { mixed } else { one - mixed })
+  weight = (u64(@weight) * own_share + mixed_share / 2) / mixed_share
   @weight = u32(weight.clamp(min_weight, one - min_weight))
 }
 

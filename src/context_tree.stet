@@ -1,0 +1,125 @@
+// Context-tree weighting: predicts each bin by averaging over every way to cut the history short.
+//
+// The node at level n stands for what the last n bins held. The bins before the first are silent.
+//
+// Where only one history has ever passed through a node, every node below it would have the same
+// counts and make the same prediction. So those aren't stored. The node remembers that history
+// instead, and is split when a different one arrives. This saves memory, and changes no prediction.
+import hint
+import ./evidence { Evidence }
+import ./probability { Probability }
+
+// The history fits in one word.
+pub const max_depth = 64
+
+// At 32 bytes each, these take 64 MiB. The predictions depend on this, so it's part of the format.
+pub const max_nodes = 1 << 21
+
+pub type Depth = Int where 0 <= it <= max_depth
+type Level = Int where 0 <= it < max_depth
+type Capacity = Int where 1 <= it <= max_nodes
+
+// The root is nobody's child, so its index can stand for a missing one.
+const root: u32 = 0
+const no_child = root
+
+// A child's position is the next older bin: 0 for silence, and 1 for a spike. `only_history` means
+// something only while the node has no children.
+type Node { evidence: Evidence, children: [u32; 2] = [no_child; 2], only_history: u64 }
+
+// One node on the way from the root to the longest stored context, and what it predicted.
+type Visit { node: u32 = root, own: Probability = 1, mixed: Probability = 1 }
+
+// `history` holds the last `depth` bins, with the latest in its lowest bit. `path` is scratch
+// space.
+pub type Tree {
+  depth: Depth,
+  capacity: Capacity,
+  nodes: List<Node>,
+  history: u64 = 0,
+  path: [Visit; max_depth + 1] = [Visit {}; max_depth + 1],
+}
+  claim 1 <= @nodes.size <= @capacity
+
+pub fn Tree.new(depth: Depth, capacity: Capacity = max_nodes) -> Tree {
+  Tree { depth, capacity, nodes: [Node { evidence: Evidence(), only_history: 0 }] }
+}
+
+// A full tree adds no more contexts, but goes on learning in the ones that it has.
+pub fn Tree.is_full(self) -> Bool { @nodes.size + 2 > @capacity }
+
+// Passes the probability of a spike to `observe`, and learns from its answer, which is whether the
+// bin has one. The encoder and the decoder both go through here, so they predict alike.
+pub inline fn Tree.step(edit self, observe: fn(Probability) -> Bool) {
+  last = @find_path()
+  @learn(last, observe(@predict(last)))
+}
+
+// Fills in the path's nodes and their own estimates, and returns the level of the last one. An
+// estimate's division is done here so that it overlaps the wait for the next node.
+inline fn Tree.find_path(edit self) -> Depth {
+  var node = root, level: Depth = 0
+  loop {
+    @path[level].node = node
+    @path[level].own = @nodes[node].evidence.estimate()
+    if level >= @depth { return level }
+    child = @nodes[node].children[bin_at(@history, level)]
+    node = if child != no_child { child } else { @grow(node, level) else return level }
+    level += 1
+  }
+}
+
+// Gives a node the child that the current history leads to. Returns none if there's no need for
+// one, or no room.
+fn Tree.grow(edit self, parent: u32, level: Level) -> u32? {
+  hint.no_inline()  // Inlined, this makes `find_path` copy every node that it passes.
+  if @is_full() { return none }
+  node = @nodes[parent]
+  if node.children == [no_child; 2] {
+    if node.only_history == @history { return none }
+    heir = @attach(parent, level, node)
+    if bin_at(node.only_history, level) == bin_at(@history, level) { return heir }
+  }
+
+  @attach(parent, level, Node { evidence: Evidence(), only_history: @history })
+}
+
+// Stores a child on the side that its history leads to, and returns its index.
+fn Tree.attach(edit self, parent: u32, level: Level, child: Node) -> u32 {
+  proved require @nodes.size < @capacity
+
+  index = u32(@nodes.size)
+  @nodes[parent].children[bin_at(child.only_history, level)] = index
+  @nodes.push(child)
+  index
+}
+
+// Mixes the estimates from the longest context back to the root.
+inline fn Tree.predict(edit self, last: Depth) -> Probability {
+  var mixed = @path[last].own
+  for level in reverse 0..last {
+    edit visit = @path[level]
+    mixed = @nodes[visit.node].evidence.mix(visit.own, mixed)
+    visit.mixed = mixed
+  }
+
+  mixed
+}
+
+inline fn Tree.learn(edit self, last: Depth, is_spike: Bool) {
+  for visit in @path[..last] {
+    edit evidence = @nodes[visit.node].evidence
+    evidence.reweigh(visit.own, visit.mixed, is_spike)
+    evidence.count(is_spike)
+  }
+
+  // The last node had nothing deeper to be weighed against.
+  @nodes[@path[last].node].evidence.count(is_spike)
+  @history = ((@history <<% 1) | u64(is_spike)) & low_bits(@depth)
+}
+
+fn bin_at(history: u64, level: Level) -> Int { Int((history >> level) & 1) }
+
+fn low_bits(count: Depth) -> u64 {
+  if count == 0 { 0 } else { u64.max_value() >> (64 - count) }
+}
