@@ -1,0 +1,82 @@
+fn compress(text: Str, depth: Depth) -> (List<u8>, List<Summary>) {
+  var compressor = Compressor(depth), file = List<u8>()
+  for line in text.split('\n') { compressor.add_line(line, bytes => file.extend(bytes)) }
+  summaries = compressor.finish(bytes => file.extend(bytes))
+  (file, summaries)
+}
+
+fn decompress(file: [u8]) -> Text {
+  var decompressor = Decompressor(), text = List<u8>()
+  for piece in file.chunks(16) { decompressor.feed(piece, bytes => text.extend(bytes)) }
+  decompressor.finish()
+  text.into_text() else panic("the text isn't UTF-8")
+}
+
+// A file whose frames are intact, whatever is in them.
+fn framed(payloads: [List<u8>]) -> List<u8> {
+  var file = frames.Writer()
+  for payload in payloads { file.put(payload) }
+  file.finish()
+}
+
+fn header(depth: u8, bins: u64, name: Str) -> List<u8> { concat([[depth], bins.le_bytes(), name]) }
+
+test "the largest block fits in a frame" {
+  expect 4 + block.max_code_size <= frames.max_payload_size
+}
+
+test "any recording comes back, and its summaries account for the file" (
+  trains: List<List<Bool>>,
+  depth: Depth,
+) {
+  var text = ""
+  for bins in trains {
+    text.add("cell a {bins.size}\n")
+    for at, is_spike in bins {
+      if is_spike { text.add("{at}\n") }
+    }
+  }
+
+  (file, summaries) = compress(text, depth)
+  expect decompress(file) == text
+  expect summaries.map(summary => (Int(summary.cell.bins), Int(summary.spikes)))
+    == trains.map(bins => (Int(bins.size), Int(bins.count(is_spike => is_spike))))
+
+  // Besides the codes, a file has 13 bytes, each header here has 18, and each block has 12.
+  framing = 13 + 18 * trains.size + 12 * trains.count(bins => not bins.is_empty())
+  expect file.size == framing + summaries.sum(summary => Int(summary.code_bytes))
+}
+
+test "spikes on the edges of blocks come back" {
+  edge = block.max_bins
+  text = each(
+    "cell a {edge}\n0\n{edge - 1}\ncell b 1\n0\n",
+    "cell a {edge + 1}\n{edge - 1}\n{edge}\n",
+    "cell a {3 * edge + 1}\n{2 * edge}\n",
+  )
+
+  (file, summaries) = compress(text, 2)
+  expect decompress(file) == text
+  expect summaries.sum(summary => Int(summary.spikes)) == text.lines().size - summaries.size
+}
+
+test "an impossible header is refused" {
+  payload =
+    each([8], header(65, 0, "a"), header(8, 1 << 63, "a"), header(8, 0, ""), header(8, 0, "a\n1"))
+  expect decompress(framed([payload])) fails Malformed.bad_header
+}
+
+test "a cell's blocks have to be there, and be right" {
+  expect decompress(framed([header(8, 5, "a")])) fails Malformed.missing_blocks
+  expect decompress(framed([header(8, 5, "a"), [0]])) fails Malformed.wrong_spikes
+  expect decompress(framed([header(8, 5, "a"), [1, 2, 3, 4, 5]])) fails Malformed.wrong_spikes
+}
+
+// Random damage stops at the frames' checksums, so this goes behind them.
+test "a forged block is refused without a panic" (depth: Depth, bins: u8, code: List<u8>) {
+  forged = concat(["oops", code])
+  expect decompress(framed([
+    header(u8(depth), u64(bins) + 1, "a"),
+    forged,
+  ])) fails Malformed.wrong_spikes
+}
