@@ -2,8 +2,7 @@
 
 ## Open questions
 - Does "actual bits per spike" include the file's names and checksums? We count only the bytes that
-  the arithmetic coder wrote for the cell, since the rest says nothing about the neuron. The report
-  gives the size of the whole file too.
+  the arithmetic coder wrote for the cell, since the rest says nothing about the neuron.
 - Does "capped memory" cover just the tree, or the whole run? We take it to mean the whole run, so
   no command holds a whole spike train or a whole file in memory.
 

@@ -5,11 +5,12 @@ import system
 import ./archive
 import ./context_tree { Depth }
 import ./frames
+import ./report { report }
 import ./train_text
 
 // Compresses spike trains by context-tree weighting, to measure what a neuron's past predicts.
 type Command =
-  | compress(recording: cli.File, Compress)  // compress a recording
+  | compress(recording: cli.File, Compress)  // compress a recording, and report each cell's cost
   | decompress(file: cli.File, Decompress)   // restore a recording
 
 data Compress {
@@ -29,15 +30,17 @@ data OutputIsInput {}
 
 fn compress(input: Path, output: Path, depth: Depth) {
   if io.is_same_file(input, output) { fail OutputIsInput {} }
-  var lines = io.reader(input)
+  var lines = io.reader(input), summaries = List<archive.Summary>()
   io.save_with(output, write => {
     var compressor = archive.Compressor(depth)
     while lines.read_line(train_text.max_line_size) is some(line) {
       compressor.add_line(line, write)
     }
 
-    _ = compressor.finish(write)
+    summaries = compressor.finish(write)
   })
+
+  io.write_stdout(report(summaries, depth))
 }
 
 // The output only appears if the whole input is accepted, since a failure abandons the save.

@@ -27,6 +27,18 @@ test "a recording comes back" with scenarios {
   })
 }
 
+test "the report's actual bits are those in the file" with scenarios {
+  with_tool(() => {
+    write_file("one", recording.cut_text("cell quiet").0)
+    report = run_command("compress one -o packed").stdout
+    file = read_file_bytes("packed") else panic("compress saved nothing")
+
+    // The signature and the end take 13 bytes, the header 22, and the block 12 besides its code.
+    actual = (8.0 * F64(file.size - 47) / 10.0).to_fixed(3)
+    expect report.lines()[3].words().list()[..6] == ["pairs", "100", "10", "100.0", "4.690", actual]
+  })
+}
+
 test "a truncated file is refused, and leaves no output" with scenarios {
   with_tool(() => {
     file = compressed_recording()

@@ -1,0 +1,55 @@
+// The table that sets what each cell's spikes cost beside what they'd cost from its rate alone.
+// Floats are fine here, since nothing in a file depends on them.
+import unicode
+import ./archive { Summary }
+import ./context_tree { Depth }
+import ./train_text { bins_per_second }
+
+const headings: List<Text> = ["cell", "bins", "spikes", "Hz", "rate only", "actual", "saved"]
+
+pub fn report(summaries: [Summary], depth: Depth) -> Text {
+  var text = "Bits per spike, from the firing rate only, and with {depth.with_noun("bin", "bins")} of history:\n\n"
+  alignments =
+    List.filled_by(headings.size, at => if at == 0 { unicode.Align.left } else { :right })
+  text.add(unicode.format_table([headings] + summaries.map(row), alignments))
+  for summary in summaries {
+    if summary.filled_tree {
+      text.add(
+        "\nThe tree for {summary.cell.name} filled up, and took no new contexts after that.\n"
+      )
+    }
+  }
+
+  text
+}
+
+fn row(summary: Summary) -> List<Text> {
+  bins = summary.cell.bins
+  spikes = summary.spikes
+  rate_only = rate_only_bits(bins, spikes)
+  actual = 8.0 * F64(summary.code_bytes)
+  [
+    summary.cell.name,
+    bins.with_commas(),
+    spikes.with_commas(),
+    ratio(F64(spikes) * F64(bins_per_second), F64(bins), places: 1),
+    ratio(rate_only, F64(spikes), places: 3),
+    ratio(actual, F64(spikes), places: 3),
+    ratio(100.0 * (rate_only - actual), rate_only, places: 1, unit: "%"),
+  ]
+}
+
+// The bits that an ideal coder would need if it were told the train's exact rate and nothing else,
+// so that it gave every bin the same chance of a spike.
+fn rate_only_bits(bins: Size, spikes: Size) -> F64 {
+  outcome_bits(spikes, bins) + outcome_bits(bins - spikes, bins)
+}
+
+fn outcome_bits(times: Int, bins: Size) -> F64 {
+  if times == 0 { 0.0 } else { F64(times) * (F64(bins) / F64(times)).log2() }
+}
+
+// A silent cell has no cost per spike, and shows a dash.
+fn ratio(amount: F64, per: F64, places: Int, unit: Str = "") -> Text {
+  if per == 0.0 { "-" } else { "{(amount / per).to_fixed(places)}{unit}" }
+}

@@ -1,0 +1,31 @@
+import ./train_text { Cell }
+
+fn summary(bins: Size, spikes: Size, code_bytes: Size) -> Summary {
+  Summary { cell: Cell { name: "a", bins }, spikes, code_bytes }
+}
+
+test "rows, worked by hand" {
+  // At even odds each bin costs a bit, and there are two bins to a spike.
+  expect row(summary(2000, 1000, 25)) == ["a", "2,000", "1,000", "500.0", "2.000", "0.200", "90.0%"]
+
+  // The entropy of 1 in 100 is 0.080793 bits a bin. History can cost more than it saves.
+  expect row(summary(1000, 10, 11)) == ["a", "1,000", "10", "10.0", "8.079", "8.800", "-8.9%"]
+}
+
+test "a figure that would divide by zero is a dash" {
+  expect row(summary(0, 0, 0)) == ["a", "0", "0", "-", "-", "-", "-"]
+  expect row(summary(10, 0, 1)) == ["a", "10", "0", "0.0", "-", "-", "-"]
+  expect row(summary(8, 8, 1)) == ["a", "8", "8", "1000.0", "0.000", "1.000", "-"]
+}
+
+test "the report says when a tree filled up" {
+  expect report([Summary { ..summary(4, 2, 1), filled_tree: true }], 1) == """
+    Bits per spike, from the firing rate only, and with 1 bin of history:
+
+    cell  bins  spikes     Hz  rate only  actual    saved
+    a        4       2  500.0      2.000   4.000  -100.0%
+
+    The tree for a filled up, and took no new contexts after that.
+
+    """
+}
