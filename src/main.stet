@@ -6,16 +6,27 @@ import ./archive
 import ./context_tree { Depth }
 import ./frames
 import ./report { report }
+import ./retina
 import ./train_text
 
 // Compresses spike trains by context-tree weighting, to measure what a neuron's past predicts.
 type Command =
+  | simulate(Simulate)                       // make a recording of simulated retinal cells
   | compress(recording: cli.File, Compress)  // compress a recording, and report each cell's cost
   | decompress(file: cli.File, Decompress)   // restore a recording
 
+data Simulate {
+  out: cli.File,                  // where to save the recording
+  cells: CellCount = 5,           // how many cells, which take the five kinds in turn
+  seconds: retina.Seconds = 600,  // how long to record each cell for, in bins of 1 ms
+  seed: Int = 1,                  // the same seed gives the same spikes
+}
+
+type CellCount = Int where 1 <= it
+
 data Compress {
   out: cli.File,      // where to save the compressed file
-  depth: Depth = 48,  // the most bins of history to use
+  depth: Depth = 32,  // the most bins of history to use
 }
 
 data Decompress {
@@ -23,10 +34,22 @@ data Decompress {
 }
 
 Command is cli.Cli
+Simulate is cli.Cli { out as "-o --out FILE" }
 Compress is cli.Cli { out as "-o --out FILE", depth as "-d --depth BINS" }
 Decompress is cli.Cli { out as "-o --out FILE" }
 
 data OutputIsInput {}
+
+fn simulate_cells(output: Path, options: Simulate) {
+  io.save_with(output, write => {
+    var text = ""
+    retina.record(options.cells, options.seconds, options.seed, line => {
+      text.clear()
+      line.add_to(edit text)
+      write(text)
+    })
+  })
+}
 
 fn compress(input: Path, output: Path, depth: Depth) {
   if io.is_same_file(input, output) { fail OutputIsInput {} }
@@ -56,6 +79,7 @@ fn decompress(input: Path, output: Path) {
 
 fn run(command: Command) {
   match command {
+    :simulate(options) => simulate_cells(options.out.path(), options)
     :compress(recording, options) => compress(recording.path(), options.out.path(), options.depth)
     :decompress(file, options) => decompress(file.path(), options.out.path())
   }

@@ -27,6 +27,16 @@ test "a recording comes back" with scenarios {
   })
 }
 
+test "simulated cells come back" with scenarios {
+  with_tool(() => {
+    expect run_command("simulate -o cells --cells 6 --seconds 2") == CommandResult {}
+    report = run_command("compress cells -o packed").stdout
+    expect report.contains("memoryless-1") and report.contains("sustained-2")
+    expect run_command("decompress packed -o out") == CommandResult {}
+    expect read_file("out") == read_file("cells")
+  })
+}
+
 test "the report's actual bits are those in the file" with scenarios {
   with_tool(() => {
     write_file("one", recording.cut_text("cell quiet").0)
@@ -83,6 +93,7 @@ test "a missing file or a wrong option exits with 2" with scenarios {
   with_tool(() => {
     expect run_command("compress x -o out") == failure(2, "\"x\": no such file or folder")
     expect run_command("compress in -o out --depth 65").exit_code == 2
+    expect run_command("simulate -o out {each("--cells", "--seconds")} 0").exit_code == 2
     expect read_file("out") is none
   })
 }
@@ -90,7 +101,9 @@ test "a missing file or a wrong option exits with 2" with scenarios {
 test "whatever fails, the output is the old one or the new one" with scenarios {
   with_tool(() => {
     _ = compressed_recording()
-    check_all_or_nothing(each("compress in -o old", "decompress packed -o old"))
+    check_all_or_nothing(
+      each("simulate --seconds 1 -o old", "compress in -o old", "decompress packed -o old")
+    )
   })
 }
 
