@@ -27,8 +27,10 @@ inline fn Interval.narrow(edit self, split: u64, is_spike: Bool, settle: fn(u8))
 
   var low = if is_spike { @low } else { split + 1 }
   var high = if is_spike { split } else { @high }
-  while low >> 56 == high >> 56 {
-    invariant low <= high
+  for settled in 0..window_bytes {
+    invariant low < high or (settled == 0 and low == high)
+
+    if low >> 56 != high >> 56 { break }
 
     settle(u8(low >> 56))
     low = low <<% 8

@@ -5,6 +5,7 @@
 // Where only one history has ever passed through a node, every node below it would have the same
 // counts and make the same prediction. So those aren't stored. The node remembers that history
 // instead, and is split when a different one arrives. This saves memory, and changes no prediction.
+import cost
 import hint
 import ./evidence { Evidence }
 import ./probability { Probability }
@@ -51,6 +52,9 @@ pub fn Tree.is_full(self) -> Bool { @nodes.size + 2 > @capacity }
 // Passes the probability of a spike to `observe`, and learns from its answer, which is whether the
 // bin has one. The encoder and the decoder both go through here, so they predict alike.
 pub inline fn Tree.step(edit self, observe: fn(Probability) -> Bool) {
+  // However large the tree has grown, a bin's work is proportional to the depth.
+  claim cost.steps() <= 12 * (@depth + 1)
+
   last = @find_path()
   @learn(last, observe(@predict(last)))
 }
