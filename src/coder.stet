@@ -2,7 +2,7 @@
 //
 // The code is one long number. Each bin narrows the interval that the number lies in, and a leading
 // byte is written once both ends of the interval agree on it, so there are never any carries.
-import ./probability { Probability, fraction_bits }
+import ./probability { Probability, fraction_bits, one }
 
 const window_bytes = 8
 
@@ -13,20 +13,20 @@ pub const max_bytes_per_bin = window_bytes
 type Interval { low: u64 = 0, high: u64 = u64.max_value() }
   claim @low < @high
 
-// Returns the largest code that stands for a spike. The codes above it stand for silence.
+// Returns the largest code that stands for silence. The codes above it stand for a spike.
 inline fn Interval.split(self, spike: Probability) -> u64 {
   // Each outcome keeps at least one code, however unlikely it is and however narrow the interval.
   claim @low <= result < @high
 
-  @low + (@high - @low).mul_high(u64(spike) << (64 - fraction_bits))
+  @low + (@high - @low).mul_high(u64(one - spike) << (64 - fraction_bits))
 }
 
 // Keeps the outcome's side of the split, and passes on each leading byte that this settles.
 inline fn Interval.narrow(edit self, split: u64, is_spike: Bool, settle: fn(u8)) {
   proved require @low <= split < @high
 
-  var low = if is_spike { @low } else { split + 1 }
-  var high = if is_spike { split } else { @high }
+  var low = if is_spike { split + 1 } else { @low }
+  var high = if is_spike { @high } else { split }
   for settled in 0..window_bytes {
     invariant low < high or (settled == 0 and low == high)
 
@@ -40,6 +40,13 @@ inline fn Interval.narrow(edit self, split: u64, is_spike: Bool, settle: fn(u8))
   self = Interval { low, high }
 }
 
+// Returns the byte that, followed by zeros, lies in the interval, whose ends differ in their first
+// byte. It's none if zeros alone will do. Silence keeps the low end, so a quiet block costs
+// nothing.
+fn Interval.last_byte(self) -> u8? {
+  if @low == 0 { none } else { u8(@low >> 56) + 1 }
+}
+
 pub type Encoder { interval: Interval, code: List<u8> }
 
 pub fn Encoder.new() -> Encoder { Encoder { interval: Interval {}, code: [] } }
@@ -49,8 +56,7 @@ pub inline fn Encoder.put(edit self, spike: Probability, is_spike: Bool) {
 }
 
 pub fn Encoder.finish(take self) -> List<u8> {
-  // The two ends differ in their first byte, so this byte followed by zeros lies between them.
-  @code.push(u8(@interval.low >> 56) + 1)
+  if @interval.last_byte() is some(byte) { @code.push(byte) }
   take @code
 }
 
@@ -65,7 +71,7 @@ pub fn Decoder.new(code: [u8]) -> Decoder {
 // Returns whether the next bin has a spike. It needs the prediction that the encoder was given.
 pub inline fn Decoder.next(edit self, spike: Probability) -> Bool {
   split = @interval.split(spike)
-  is_spike = @window <= split
+  is_spike = @window > split
   @interval.narrow(split, is_spike, _ => {
     @window = shift_in(@window, @code, @bytes_read)
     @bytes_read += 1
@@ -75,7 +81,9 @@ pub inline fn Decoder.next(edit self, spike: Probability) -> Bool {
 }
 
 // Whether an encoder that finished after the bins so far would have written this many bytes.
-pub fn Decoder.is_at_end(self) -> Bool { @bytes_read - window_bytes + 1 == @code.size }
+pub fn Decoder.is_at_end(self) -> Bool {
+  @bytes_read - window_bytes + Int(@interval.last_byte() is not none) == @code.size
+}
 
-// A code goes on with zeros after its last byte, which `finish` relies on.
+// A code goes on with zeros after its last byte, which `last_byte` relies on.
 fn shift_in(window: u64, code: [u8], at: Size) -> u64 { (window <<% 8) | u64(code.get(at) else 0) }

@@ -17,9 +17,16 @@ fn expect_round_trip(bins: [Bin]) {
   expect decoder.is_at_end()
 }
 
-test "at even odds, the code is the bins themselves, with 0 for a spike" {
+test "at even odds, the code is the bins themselves" {
   bins = "|..|||.|".bytes.map(mark => Bin { spike: one / 2, is_spike: mark == '|' })
-  expect encode(bins) == [0b0110_0010, 1]
+  expect encode(bins) == [0b1001_1101]
+  expect encode(bins[..4]) == [0b1001_0001]
+}
+
+test "a silence that was expected takes no bytes" {
+  bins = List.filled(1000, Bin { spike: one / 10_000, is_spike: false })
+  expect encode(bins) == []
+  expect_round_trip(bins)
 }
 
 test "decoding undoes encoding, whatever is predicted" (bins: List<Bin>) { expect_round_trip(bins) }
@@ -37,8 +44,8 @@ test "both outcomes come back from an interval of just two codes" {
   while interval.high - interval.low > 1 {
     spike = if interval.split(one / 3) == middle - 1 { 2 * one / 3 } else { one / 3 }
     split = interval.split(spike)
-    interval.narrow(split, split >= middle, _ => panic("no byte can settle"))
-    bins.push(Bin { spike, is_spike: split >= middle })
+    interval.narrow(split, split < middle, _ => panic("no byte can settle"))
+    bins.push(Bin { spike, is_spike: split < middle })
   }
 
   bins.push(Bin { spike: each(1, one - 1), is_spike: each(false, true) })
