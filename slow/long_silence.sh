@@ -1,0 +1,9 @@
+#!/bin/sh
+# Checks that spikes come back after a silence so long that the tree has had to halve its counts.
+# Run it in an empty folder, with the built program's path in PROGRAM.
+set -eu
+
+printf 'cell asleep 4300000000\n1073741823\n4299999998\n4299999999\n' > in
+"$PROGRAM" compress in -o packed --depth 1
+"$PROGRAM" decompress packed -o out
+cmp in out

@@ -1,0 +1,41 @@
+#!/bin/sh
+# Runs millions of bins through the built program, $PROGRAM. It runs in an empty folder.
+set -eu
+
+round_trip() {
+  "$PROGRAM" compress "$1" -o packed --depth "$2" > report
+  "$PROGRAM" decompress packed -o restored
+  cmp "$1" restored
+}
+
+expect_saving() {
+  awk -v cell="$1" -v low="$2" -v high="$3" \
+    '$1 == cell && $7 + 0 >= low && $7 + 0 <= high { found = 1 } END { exit !found }' report ||
+    { echo "expected $1 to save $2% to $3%"; cat report; exit 1; }
+}
+
+# Five million bins. History has to help the cells that have a memory, and not the control.
+"$PROGRAM" simulate -o cells --seconds 1000
+round_trip cells 32
+expect_saving sustained-1 10 13
+expect_saving transient-1 44 48
+expect_saving sluggish-1 13 16
+expect_saving rhythmic-1 34 37
+expect_saving memoryless-1 -0.2 0.2
+
+# Coin flips make a new context in almost every bin, which fills the tree. The generator is written
+# out so that every awk gives the same ones.
+awk 'BEGIN {
+  print "cell noise 2000000"
+  state = 1
+  for (bin = 0; bin < 2000000; bin++) {
+    state = state * 16807 % 2147483647
+    if (state < 1073741824) print bin
+  }
+}' > noise
+round_trip noise 64
+grep -q 'The tree for noise filled up' report
+expect_saving noise -0.1 0.1
+
+# The predictions are part of the format. If this changes, so must the version in src/frames.stet.
+test "$(cksum < packed)" = "2006197155 250134"
