@@ -5,8 +5,6 @@
 // Where only one history has ever passed through a node, every node below it would have the same
 // counts and make the same prediction. So those aren't stored. The node remembers that history
 // instead, and is split when a different one arrives. This saves memory, and changes no prediction.
-import cost
-import hint
 import ./evidence { Evidence }
 import ./probability { Probability }
 
@@ -52,9 +50,6 @@ pub fn Tree.is_full(self) -> Bool { @nodes.size + 2 > @capacity }
 // Passes the probability of a spike to `observe`, and learns from its answer, which is whether the
 // bin has one. The encoder and the decoder both go through here, so they predict alike.
 pub inline fn Tree.step(edit self, observe: fn(Probability) -> Bool) {
-  // However large the tree has grown, a bin's work is proportional to the depth.
-  claim cost.steps() <= 12 * (@depth + 1)
-
   last = @find_path()
   @learn(last, observe(@predict(last)))
 }
@@ -62,8 +57,13 @@ pub inline fn Tree.step(edit self, observe: fn(Probability) -> Bool) {
 // Fills in the path's nodes and their own estimates, and returns the level of the last one. An
 // estimate's division is done here so that it overlaps the wait for the next node.
 inline fn Tree.find_path(edit self) -> Depth {
+  // However large the tree has grown, a bin visits one node for each level, and adds at most two.
+  claim result <= @depth and @nodes.size <= old @nodes.size + 2 * result
+
   var node = root, level: Depth = 0
   loop {
+    invariant level <= @depth and @nodes.size <= old @nodes.size + 2 * level
+
     @path[level].node = node
     @path[level].own = @nodes[node].evidence.estimate()
     if level >= @depth { return level }
@@ -76,13 +76,14 @@ inline fn Tree.find_path(edit self) -> Depth {
 // Gives a node the child that the current history leads to. Returns none if there's no need for
 // one, or no room.
 fn Tree.grow(edit self, parent: u32, level: Level) -> u32? {
-  hint.no_inline()  // Inlined, this makes `find_path` copy every node that it passes.
   if @is_full() { return none }
-  node = @nodes[parent]
-  if node.children == [no_child; 2] {
-    if node.only_history == @history { return none }
-    heir = @attach(parent, level, node)
-    if bin_at(node.only_history, level) == bin_at(@history, level) { return heir }
+  if @nodes[parent].children == [no_child; 2] {
+    only_history = @nodes[parent].only_history
+    if only_history == @history { return none }
+
+    // Copying the parent whole would make `find_path` copy every node that it passes.
+    heir = @attach(parent, level, Node { evidence: @nodes[parent].evidence, only_history })
+    if bin_at(only_history, level) == bin_at(@history, level) { return heir }
   }
 
   @attach(parent, level, Node { evidence: Evidence(), only_history: @history })
