@@ -4,7 +4,8 @@
 - Does "actual bits per spike" include the file's names and checksums? We count only the bytes that
   the arithmetic coder wrote for the cell, since the rest says nothing about the neuron.
 - Does "capped memory" cover just the tree, or the whole run? We take it to mean the whole run, so
-  no command holds a whole spike train or a whole file in memory.
+  no command holds a whole spike train or a whole file in memory. Only the report grows, by a row
+  for each cell.
 
 ## Rules that must always hold
 1. Decompressing gives me back every spike in its exact bin, and no spike that wasn't there.
@@ -14,3 +15,17 @@
 5. The predictions really are context-tree weighting, over every depth up to the one that I chose.
 6. The bits per spike in the report are the bits that were really written.
 7. A command never overwrites its own input, and one that fails leaves my old output as it was.
+
+## Other rules
+- Each cell gets a new tree, and the bins before its first count as silent.
+- Blank lines and lines that start with # are skipped. Decompression restores names, lengths and
+  spikes, but not comments, spacing or leading zeros.
+- Two spikes in one bin, spikes out of order and a spike past the last bin are refused, and never
+  merged, sorted or dropped.
+- A cell's name is one word of up to 255 bytes of UTF-8, with no control characters. Names may repeat.
+- A recording may have no cells, and a cell no bins or no spikes. A figure that would divide by zero
+  is shown as a dash.
+- A file with anything after its end is refused, so two compressed files can't be joined.
+- An existing output is replaced without asking. It has to be a file or /dev/null, since a pipe
+  couldn't take back half of a refused file. An input may be a pipe.
+- The same seed gives the same spikes, and asking for more cells or more time only adds to them.
