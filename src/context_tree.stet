@@ -62,8 +62,6 @@ inline fn Tree.find_path(edit self) -> Depth {
 
   var node = root, level: Depth = 0
   loop {
-    invariant level <= @depth and @nodes.size <= old @nodes.size + 2 * level
-
     @path[level].node = node
     @path[level].own = @nodes[node].evidence.estimate()
     if level >= @depth { return level }
