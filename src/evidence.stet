@@ -4,14 +4,14 @@ must not panic
 import ./probability { Probability, fraction_bits, one }
 
 // Both counts are halved when their sum reaches this, which keeps an estimate above 2^-31.
-const count_limit = one / 2
+pub const count_limit = one / 2
 
 // A weight stays this far from 0 and 1, so that rounding can't drop a depth from the average for
 // good.
-const min_weight = one >> 16
+pub const min_weight = one >> 16
 
-type Count = u32 where it < count_limit
-type Weight = u32 where min_weight <= it <= one - min_weight
+pub type Count = u32 where it < count_limit
+pub type Weight = u32 where min_weight <= it <= one - min_weight
 
 // `weight` is the probability that older history tells nothing more than this context does. It
 // stands in for the ratio of the two block probabilities in the textbook's tree, which underflow.
@@ -19,6 +19,12 @@ pub type Evidence { bins: Count = 0, spikes: Count = 0, weight: Weight = one / 2
   claim @spikes <= @bins
 
 pub fn Evidence.new() -> Evidence { Evidence {} }
+
+pub fn Evidence.of(bins: Count, spikes: Count, weight: Weight) -> Evidence {
+  require spikes <= bins
+
+  Evidence { bins, spikes, weight }
+}
 
 // The Krichevsky-Trofimov estimate of a spike: (spikes + 1/2) / (bins + 1).
 pub inline fn Evidence.estimate(self) -> Probability {

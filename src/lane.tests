@@ -1,0 +1,48 @@
+import random { Rng }
+import ./evidence { Count, Evidence, count_limit }
+import ./probability { Probability }
+
+fn expect_same_as_evidence(bins: Count, spikes: Count, weight: Weight, deeper: Probability) {
+  before = Evidence.of(bins, spikes, weight)
+  own = before.estimate()
+  mixed = before.mix(own, deeper)
+  expect mix(weight, u64(own), u64(deeper)) == u64(mixed)
+  for is_spike in [false, true] {
+    (own_share, mixed_share) = if is_spike { (own, mixed) } else { (one - own, one - mixed) }
+    (per_bin, per_share) = reciprocals(F64(bins + 1), F64(mixed_share))
+    expect estimate(spikes, bins + 1, per_bin) == u64(own)
+
+    var after = copy before
+    after.reweigh(own, mixed, is_spike)
+    expect Evidence.of(bins, spikes, reweigh(weight, u64(own_share), u64(mixed_share), per_share))
+      == after
+  }
+}
+
+// Any number of digits is as likely as any other.
+fn any_scale(edit rng: Rng, limit: Int) -> Int { rng.below(limit) >> rng.below(31) }
+
+test "a lane agrees with the plain arithmetic at every limit" {
+  bins: Count = each(0, 1, 2, 1 << 22, count_limit - 2, count_limit - 1)
+  for spikes in [0, bins / 2, bins] {
+    for weight in [min_weight, one / 2, one - min_weight] {
+      for deeper in [1, 2, one / 2, one - 1] {
+        expect_same_as_evidence(bins, spikes, u32(weight), deeper)
+      }
+    }
+  }
+}
+
+test "and at every scale" (seed: Int) {
+  var rng = random.new(seed)
+  for _ in 0..100 {
+    bins = any_scale(edit rng, count_limit)
+    weight = min_weight + any_scale(edit rng, one - 2 * min_weight)
+    expect_same_as_evidence(
+      u32(bins),
+      u32(any_scale(edit rng, bins + 1)),
+      u32(if rng.chance(0.5) { weight } else { one - weight }),
+      1 + any_scale(edit rng, one - 1),
+    )
+  }
+}
