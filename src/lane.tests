@@ -10,7 +10,7 @@ fn expect_same_as_evidence(bins: Count, spikes: Count, weight: Weight, deeper: P
   for is_spike in [false, true] {
     (own_share, mixed_share) = if is_spike { (own, mixed) } else { (one - own, one - mixed) }
     (per_bin, per_share) = reciprocals(F64(bins + 1), F64(mixed_share))
-    expect estimate(spikes, bins + 1, per_bin) == u64(own)
+    expect estimate(F64(spikes), F64(bins + 1), per_bin) == u64(own)
 
     var after = copy before
     after.reweigh(own, mixed, is_spike)

@@ -1,0 +1,42 @@
+import random
+import ./evidence { Evidence }
+import ./probability { Probability }
+
+data Run { older: u64, silent_lanes: Int where 0 <= it <= lanes + 1 }
+
+// Compares a band with a tree that has a node for each lane, level and history.
+fn expect_plain_predictions(reach: Reach, runs: [Run]) {
+  var band = Band(reach), nodes = Map<(Int, Int, u64), Evidence>()
+  for run in runs {
+    predicted = band.predict(run.older)
+    band.learn(run.silent_lanes)
+    for k in 0..=min(min(run.silent_lanes, lanes - 1), reach) {
+      var mixed: Probability = 1
+      for level in reverse 0..=reach - k {
+        edit evidence = nodes.get_or_insert((k, level, run.older % (u64(1) << level)), Evidence())
+        own = evidence.estimate()
+        mixed = if level == reach - k { own } else { evidence.mix(own, mixed) }
+        evidence.reweigh(own, mixed, k == run.silent_lanes)
+        evidence.count(k == run.silent_lanes)
+      }
+
+      expect predicted[k] == mixed
+    }
+  }
+}
+
+test "each lane predicts as a plain tree does" (reach: Reach, runs: List<Run>) {
+  expect_plain_predictions(reach, runs)
+}
+
+test "and so it does when histories repeat, and share long stretches" {
+  var rng = random.new(1)
+  runs = List.filled_by(200, _ => {
+    Run {
+      older: (u64(1) << (8 * rng.below(8))) | (u64(1) << (58 + rng.below(6))),
+      silent_lanes: rng.below(lanes + 2),
+    }
+  })
+
+  expect_plain_predictions(each(0, 1, 7, 8, 62, 63), runs)
+}
