@@ -1,8 +1,8 @@
 // The arithmetic of src/evidence.stet, in a form that compiles to vector instructions.
 //
 // Vectors can't divide integers. So a float guesses each quotient, to far better than a half, and
-// that rounds to the quotient or to one more. The exact remainder tells which. The caller supplies the divisor's
-// reciprocal, since one division can make two of those.
+// that rounds to the quotient or to one more. The exact remainder tells which. The caller supplies
+// the divisor's reciprocal, since one division can make two of those.
 import ./evidence { Weight, min_weight }
 import ./probability { fraction_bits, one }
 
@@ -19,7 +19,8 @@ pub inline fn reciprocals(a: F64, b: F64) -> (F64, F64) {
   (both * b, both * a)
 }
 
-// `divisor` is one more than the number of bins, and `reciprocal` is one over it. The remainder is a small whole number, so a fused multiply-add gets it exactly.
+// `divisor` is one more than the number of bins, and `reciprocal` is one over it. The remainder is
+// a small whole number, so a fused multiply-add gets it exactly.
 pub inline fn estimate(spikes: F64, divisor: F64, reciprocal: F64) -> Fraction {
   dividend = spikes.mul_add(F64(one), F64(one / 2))
   guess = dividend.mul_add(reciprocal, rounder)

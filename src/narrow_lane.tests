@@ -1,0 +1,35 @@
+import random { Rng }
+import ./evidence { Evidence, count_limit, min_weight }
+
+// Any number of digits is as likely as any other, counting from either end of the range.
+fn any_scale(edit rng: Rng, low: Int, high: Int) -> Int {
+  distance = rng.below(high - low + 1) >> rng.below(31)
+  if rng.chance(0.5) { low + distance } else { high - distance }
+}
+
+test "a mix is exact, and so is a weight's change when its bounds agree" (seed: Int) {
+  var rng = random.new(seed), agreed = 0
+  for _ in 0..300 {
+    weight = u32(any_scale(edit rng, min_weight, one - min_weight))
+    (own, deeper) = (any_scale(edit rng, 1, one - 1), any_scale(edit rng, 1, one - 1))
+    mixed = Evidence.of(0, 0, weight).mix(own, deeper)
+    expect mix(weight, u32(own), u32(deeper)) == mixed
+
+    (low, high) = weight_change(weight, u32(own), u32(mixed))
+    if low != high { continue }
+    agreed += 1
+    expect weight +% rounded(low) == (weight * (one - own) + (one - mixed) / 2) / (one - mixed)
+  }
+
+  expect agreed > 50
+}
+
+test "the next estimate is exact" (seed: Int) {
+  var rng = random.new(seed)
+  for _ in 0..300 {
+    divisor = any_scale(edit rng, min_divisor, count_limit - 1)
+    dividend = (2 * any_scale(edit rng, 0, divisor - 1) + 1) * (one / 2)
+    expect next_estimate(u32(dividend / divisor), u32(dividend % divisor), u32(divisor + 1))
+      == (u32(dividend / (divisor + 1)), u32(dividend % (divisor + 1)))
+  }
+}

@@ -1,0 +1,295 @@
+// The contexts that hold nothing but silence: one for each level of the context tree, from the root
+// down.
+//
+// Bin k of a run passes through levels 0 to k, and then leaves the spine for a band. Each level
+// needs its own weight from the bin before, and the next level's prediction for the same bin. So
+// the levels move together as a wave: at step s, level j works on bin s + j, and takes it to be
+// silent. When the root meets the spike, each level goes back along a trail to the step at which it
+// had that bin.
+//
+// A lane that's past the depth or the horizon holds nonsense, which is why the wave's arithmetic
+// wraps. It only passes that on to other such lanes.
+import ./band
+import ./evidence { Weight, min_weight }
+import ./lane
+import ./narrow_lane
+import ./probability { Probability, fraction_bits, one }
+
+const max_levels = 64
+const width = 16
+
+// With room for the leaf, rounded up to a whole vector.
+const node_slots = max_levels + band.lanes
+
+pub type Depth = Int where 1 <= it <= max_levels
+
+type Levels = [u32; max_levels]
+
+// `remainders` are what the divisions that made `own` left over.
+type Wave {
+  weights: [Weight; max_levels] = [one / 2; max_levels],
+  own: Levels = [1; max_levels],
+  remainders: Levels = [0; max_levels],
+  deeper: Levels = [1; max_levels],
+}
+
+type Step {
+  weights: [Weight; max_levels] = [one / 2; max_levels],
+  own: Levels = [1; max_levels],
+  mixed: Levels = [1; max_levels],
+}
+
+// The first four arrays are the nodes as they were after the last spike. A divisor is one more than
+// a count of bins.
+pub type Spine {
+  weights: [Weight; node_slots] = [one / 2; node_slots],
+  divisors: [i32; node_slots],
+  spikes: [i32; node_slots] = [1; node_slots],
+  own: [u32; node_slots],
+  wave: Wave = Wave {},
+  trail: [Step; max_levels] = [Step {}; max_levels],
+  depth: Depth,
+  pub readonly horizon: Size = 0,
+  pub readonly silent_bins: Size = 0,
+}
+
+// The spine just after a cell's first spike. Until then, every level has seen every bin.
+pub fn Spine.new(depth: Depth, bins: i32) -> Spine {
+  require 1 <= bins < evidence.count_limit
+
+  Spine { depth, divisors: [bins + 1; node_slots], own: [estimate(1, bins + 1); node_slots] }
+}
+
+inline fn estimate(spikes: Int, divisor: Int) -> u32 {
+  u32(u64(2 * spikes + 1) * (one / 2) / u64(divisor))
+}
+
+// Goes to the first bin after the last spike, ready to predict up to `horizon` bins. A nearer
+// horizon saves work. `predict` gives the predictions of each band that's needed.
+pub inline fn Spine.start(edit self, horizon: Size, predict: fn(Int) -> [u32; band.lanes]) {
+  for index in 0..min(horizon, @depth).ceil_div(band.lanes) {
+    predictions = predict(index)
+    for k in 0..band.lanes { @wave.deeper[band.lanes * index + k] = predictions[k] }
+  }
+
+  (@horizon, @silent_bins) = (horizon, 0)
+  @reset_wave()
+}
+
+simd fn Spine.reset_wave(edit self) {
+  for first in 0..@live_levels() by width {
+    var remainders = [u32(0); width]
+    for k in 0..width {
+      remainders[k] = remainder(@spikes[first + k], @divisors[first + k], @own[first + k])
+    }
+
+    for k in 0..width { @wave.remainders[first + k] = remainders[k] }
+    for k in 0..width { @wave.weights[first + k] = @weights[first + k] }
+    for k in 0..width { @wave.own[first + k] = @own[first + k] }
+  }
+}
+
+// A remainder is less than its divisor, so the low 32 bits of each term are enough.
+inline fn remainder(spikes: i32, divisor: i32, own: u32) -> u32 {
+  ((u32.wrap(spikes) <<% fraction_bits) | (one / 2)) -% own *% u32.wrap(divisor)
+}
+
+// How many levels are still working on a bin before the horizon.
+inline fn Spine.live_levels(self) -> Int { min(@horizon - @silent_bins, @depth) }
+
+// Passes each bin's probability of a spike to `observe`, until that says that it had one, or the
+// run has `end` silent bins. Returns whether there was a spike.
+pub inline fn Spine.advance(edit self, end: Size, observe: fn(Probability) -> Bool) -> Bool {
+  require end <= @horizon
+
+  while @silent_bins < end {
+    levels = @live_levels()
+    vectors = levels.ceil_div(width)
+    is_young = @divisors[levels - 1] + @silent_bins < narrow_lane.min_divisor
+    stop = if is_young { @silent_bins + 1 } else { min(end, @horizon - width * (vectors - 1)) }
+    outcome = match vectors {
+      1 => @sweep<1>(stop, observe)
+      2 => @sweep<2>(stop, observe)
+      3 => @sweep<3>(stop, observe)
+      else => @sweep<4>(stop, observe)
+    }
+
+    if outcome is :spike { return true }
+    if outcome is :unsure or is_young { @redo_step() }
+  }
+
+  false
+}
+
+type Outcome = spike | silence | unsure
+
+// Takes steps in 32-bit lanes, with the wave in registers. It stops after one that it can't be sure
+// of.
+simd fn Spine.sweep<n>(edit self, stop: Int, observe: fn(Probability) -> Bool) -> Outcome {
+  var weights: [[Weight; width]; n] = [[one / 2; width]; n]
+  var own = [[u32(0); width]; n], remainders = [[u32(0); width]; n]
+  var divisors = [[u32(0); width]; n], deeper = [[u32(0); width]; n]
+  var step = @silent_bins, outcome = Outcome.silence
+  for v in 0..n {
+    for k in 0..width { weights[v][k] = @wave.weights[width * v + k] }
+    for k in 0..width { own[v][k] = @wave.own[width * v + k] }
+    for k in 0..width { remainders[v][k] = @wave.remainders[width * v + k] }
+    for k in 0..width { deeper[v][k] = @wave.deeper[width * v + k] }
+    for k in 0..width {
+      divisors[v][k] = u32.wrap(@divisors[width * v + k]) +% u32.wrap(step)
+    }
+  }
+
+  (depth, horizon, trail_mask) = (@depth, @horizon, @trail_mask())
+  while step < stop {
+    var mixed = [[u32(0); width]; n]
+    edit passed = @trail[step & trail_mask]
+    for v in 0..n {
+      for k in 0..width {
+        mixed[v][k] = narrow_lane.mix(weights[v][k], own[v][k], deeper[v][k])
+      }
+
+      for k in 0..width { passed.weights[width * v + k] = weights[v][k] }
+      for k in 0..width { passed.own[width * v + k] = own[v][k] }
+      for k in 0..width { passed.mixed[width * v + k] = mixed[v][k] }
+    }
+
+    if observe(mixed[0][0]) {
+      @silent_bins = step
+      return :spike
+    }
+
+    leaf = estimate(@spikes[depth], @divisors[depth] + step)
+    var unsure = u64(0)
+    for v in 0..n {
+      var low = [F32(0); width], high = [F32(0); width], differ = u16(0)
+      for k in 0..width {
+        (low[k], high[k]) = narrow_lane.weight_change(weights[v][k], own[v][k], mixed[v][k])
+      }
+
+      for k in 0..width {
+        differ |= if low[k] != high[k] { u16(1) << k } else { 0 }
+      }
+
+      for k in 0..width {
+        weights[v][k] =
+          (weights[v][k] +% narrow_lane.rounded(low[k])).clamp(min_weight, one - min_weight)
+      }
+
+      unsure |= u64(differ) << (width * v)
+
+      for k in 0..width {
+        divisors[v][k] +%= 1
+        (own[v][k], remainders[v][k]) =
+          narrow_lane.next_estimate(own[v][k], remainders[v][k], divisors[v][k])
+      }
+
+      for k in 0..width {
+        deeper[v][k] = if k + 1 < width {
+          mixed[v][k + 1]
+        } else if v + 1 < n {
+          mixed[v + 1][0]
+        } else {
+          leaf
+        }
+      }
+    }
+
+    for k in 0..width {
+      deeper[n - 1][k] = if i32(width * (n - 1) + k + 1) < i32(depth) {
+        deeper[n - 1][k]
+      } else {
+        leaf
+      }
+    }
+
+    step += 1
+    if unsure.trailing_zeros() < min(horizon - step, depth) {
+      outcome = :unsure
+      break
+    }
+  }
+
+  for v in 0..n {
+    for k in 0..width { @wave.weights[width * v + k] = weights[v][k] }
+    for k in 0..width { @wave.own[width * v + k] = own[v][k] }
+    for k in 0..width { @wave.remainders[width * v + k] = remainders[v][k] }
+    for k in 0..width { @wave.deeper[width * v + k] = deeper[v][k] }
+  }
+
+  @silent_bins = step
+  outcome
+}
+
+// The trail is a ring with a step for each level. Using no more of it than that keeps it in the
+// cache.
+inline fn Spine.trail_mask(self) -> Int {
+  if @depth <= max_levels / 2 { max_levels / 2 - 1 } else { max_levels - 1 }
+}
+
+// Works out what the last step learned again, in lanes that are wide enough for any counts and
+// weights.
+simd fn Spine.redo_step(edit self) {
+  passed = @trail[(@silent_bins - 1) & @trail_mask()]
+  step = i32(@silent_bins)
+  for first in 0..@live_levels() by band.lanes {
+    var own = [u64(0); band.lanes], mixed = [u64(0); band.lanes], divisors = [i32(0); band.lanes]
+    var per_bin = [0.0; band.lanes], per_share = [0.0; band.lanes]
+    for k in 0..band.lanes {
+      own[k] = u64(u32(one) -% passed.own[first + k])
+      mixed[k] = u64(u32(one) -% passed.mixed[first + k])
+      divisors[k] = @divisors[first + k] + step
+      (per_bin[k], per_share[k]) = lane.reciprocals(F64(divisors[k]), F64(mixed[k]))
+    }
+
+    for k in 0..band.lanes {
+      @wave.weights[first + k] =
+        lane.reweigh(passed.weights[first + k], own[k], mixed[k], per_share[k])
+    }
+
+    for k in 0..band.lanes {
+      @wave.own[first + k] =
+        u32(lane.estimate(F64(@spikes[first + k]), F64(divisors[k]), per_bin[k]))
+    }
+
+    for k in 0..band.lanes {
+      @wave.remainders[first + k] = remainder(@spikes[first + k], divisors[k], @wave.own[first + k])
+    }
+  }
+}
+
+// Learns from the run that `advance` has found the end of. The next run needs a `start`.
+pub simd fn Spine.learn(edit self) {
+  (silent_bins, trail_mask) = (i32(@silent_bins), @trail_mask())
+
+  // Equal shares leave the other levels' weights as they are.
+  var own = [u32(1); node_slots], mixed = [u32(1); node_slots]
+  for level in 0..min(silent_bins + 1, @depth) {
+    passed = @trail[(silent_bins - level) & trail_mask]
+    (@weights[level], own[level], mixed[level]) =
+      (passed.weights[level], passed.own[level], passed.mixed[level])
+  }
+
+  for first in 0..=min(silent_bins, @depth) by band.lanes {
+    var bins = [i32(0); band.lanes], per_bin = [0.0; band.lanes], per_share = [0.0; band.lanes]
+    for k in 0..band.lanes { bins[k] = max(silent_bins + 1 - i32(first + k), 0) }
+    for k in 0..band.lanes { @divisors[first + k] += bins[k] }
+    for k in 0..band.lanes { @spikes[first + k] += min(bins[k], 1) }
+    for k in 0..band.lanes {
+      (per_bin[k], per_share[k]) =
+        lane.reciprocals(F64(@divisors[first + k]), F64(mixed[first + k]))
+    }
+
+    for k in 0..band.lanes {
+      @weights[first + k] =
+        lane.reweigh(@weights[first + k], own[first + k], mixed[first + k], per_share[k])
+    }
+
+    for k in 0..band.lanes {
+      @own[first + k] =
+        u32(lane.estimate(F64(@spikes[first + k]), F64(@divisors[first + k]), per_bin[k]))
+    }
+  }
+
+  (@horizon, @silent_bins) = (0, 0)
+}
