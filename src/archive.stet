@@ -7,15 +7,16 @@
 //   block   the CRC-32 of its spikes' offsets (4 bytes) and the arithmetic code
 import cursor
 import ./block { BinCount, Block, Offset }
-import ./context_tree { Depth, Tree }
+import ./context_tree { Depth }
 import ./frames
+import ./predictor { Predictor }
 import ./train_text { Cell, Line }
 
 // What a cell's train held, and what it took to code.
 pub data Summary { cell: Cell, spikes: Size = 0, code_bytes: Size = 0, filled_tree: Bool = false }
 
 // A cell's train, of which the bins before `start` have been coded.
-type Train { tree: Tree, bins: Size, start: Size = 0 }
+type Train { predictor: Predictor, bins: Size, start: Size = 0 }
 
 fn Train.is_done(self) -> Bool { @start >= @bins }
 
@@ -43,7 +44,7 @@ pub fn Compressor.add_line<E>(edit self, text: [u8], write: fn([u8]) fails E) {
     :cell(cell) => {
       @close_cell(write)
       @file.put(concat([[u8(@depth)], u64(cell.bins).le_bytes(), cell.name]))
-      train = Train { tree: Tree(@depth), bins: cell.bins }
+      train = Train { predictor: Predictor(@depth, cell.bins), bins: cell.bins }
       @open = OpenCell { train, summary: Summary { cell } }
     }
     :spike(bin) => {
@@ -65,12 +66,12 @@ fn Compressor.close_cell<E>(edit self, write: fn([u8]) fails E) {
   var open = @open.take() else return
   while not open.train.is_done() { open.write_block(edit @file, write) }
   write(@file.take_output())
-  @summaries.push(Summary { ..open.summary, filled_tree: open.train.tree.is_full() })
+  @summaries.push(Summary { ..open.summary, filled_tree: open.train.predictor.is_full() })
 }
 
 fn OpenCell.write_block<E>(edit self, edit file: frames.Writer, write: fn([u8]) fails E) {
   bins = @train.next_block_bins()
-  coded = block.encode(edit @train.tree, bins, @spikes)
+  coded = block.encode(edit @train.predictor, bins, @spikes)
   file.put(concat([coded.spikes_checksum.le_bytes(), coded.code]))
   write(file.take_output())
   @train.start += bins
@@ -101,7 +102,7 @@ pub fn Decompressor.feed<E>(edit self, piece: [u8], write: fn([u8]) fails E) {
     } else {
       (depth, cell) = parse_header(payload) else fail Malformed.bad_header
       Line.cell(cell).add_to(edit text)
-      @train = Train { tree: Tree(depth), bins: cell.bins }
+      @train = Train { predictor: Predictor(depth, cell.bins), bins: cell.bins }
     }
 
     write(text)
@@ -125,7 +126,7 @@ fn Train.read_block(edit self, payload: [u8], edit text: Text) {
   spikes_checksum = payload.le32(0) else fail Malformed.wrong_spikes
   bins = @next_block_bins()
   coded = Block { spikes_checksum, code: payload[4..] }
-  spikes = block.decode(edit @tree, bins, coded) catch _ { fail Malformed.wrong_spikes }
+  spikes = block.decode(edit @predictor, bins, coded) catch _ { fail Malformed.wrong_spikes }
   for offset in spikes { Line.spike(@start + offset).add_to(edit text) }
   @start += bins
 }

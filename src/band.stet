@@ -6,7 +6,8 @@
 // tree, one in each lane. One walk down it predicts eight bins, and no two lanes share a node.
 //
 // As in src/context_tree.stet, nothing is stored below a row that only one history has reached.
-import ./evidence { Weight, count_limit }
+import ./context_tree { Node, Tree }
+import ./evidence { Evidence, Weight, count_limit }
 import ./lane { Fraction }
 import ./probability { one }
 
@@ -16,11 +17,12 @@ pub const lanes = 8
 pub type Reach = Int where 0 <= it < 64
 
 // `divisors[k]` is one more than lane k's count of bins. A run that gets to one lane and not the
-// next had a spike there, so there's no need to count spikes too.
+// next had a spike there, so there's no need to count spikes too. `first_history` is the first to
+// have reached the row, and the only one if it has no children.
 type Row {
   weights: [Weight; lanes] = [one / 2; lanes],
   divisors: [i32; lanes + 1] = [1; lanes + 1],
-  only_history: u64,
+  first_history: u64,
 }
 
 // The root is nobody's child, so its index can stand for a missing one.
@@ -33,7 +35,7 @@ type Visit { own: [Fraction; lanes] = [1; lanes], mixed: [Fraction; lanes] = [1;
 // that `history` last led through, and `visits` what they predicted.
 pub type Band {
   reach: Reach,
-  rows: List<Row> = [Row { only_history: 0 }],
+  rows: List<Row> = [Row { first_history: 0 }],
   children: List<[u32; 2]> = [[no_child; 2]],
   history: u64 = 0,
   last: Reach = 0,
@@ -48,7 +50,7 @@ pub fn Band.row_count(self) -> Size { @rows.size }
 // Returns the probability of a spike in each lane's bin, if the run gets that far. `older` has the
 // bins before the run's opening spike, with the latest in its lowest bit.
 pub simd fn Band.predict(edit self, older: u64) -> [u32; lanes] {
-  @find_path(older & ((u64(1) << @reach) - 1))
+  @find_path(latest(older, @reach))
 
   // Levels go in pairs, to share a division. One that's left over is paired with itself.
   var mixed: [Fraction; lanes] = [1; lanes], level = @last
@@ -161,21 +163,53 @@ inline fn Band.find_path(edit self, history: u64) {
 // Gives a row the child that the history leads to. Returns none if there's no need for one.
 fn Band.grow(edit self, parent: u32, level: Reach) -> u32? {
   if @children[parent] == [no_child; 2] {
-    only_history = @rows[parent].only_history
-    if only_history == @history { return none }
+    first_history = @rows[parent].first_history
+    if first_history == @history { return none }
     heir = @attach(parent, level, @rows[parent])
-    if bin_at(only_history, level) == bin_at(@history, level) { return heir }
+    if bin_at(first_history, level) == bin_at(@history, level) { return heir }
   }
 
-  @attach(parent, level, Row { only_history: @history })
+  @attach(parent, level, Row { first_history: @history })
 }
 
 fn Band.attach(edit self, parent: u32, level: Reach, take child: Row) -> u32 {
   index = u32(@rows.size)
-  @children[parent][bin_at(child.only_history, level)] = index
+  @children[parent][bin_at(child.first_history, level)] = index
   @children.push([no_child; 2])
   @rows.push(child)
   index
 }
+
+// Copies into a plain tree the contexts whose latest spike has `age` silent bins after it. Returns
+// the top one, or none if no run has been that long.
+pub fn Band.copy_lane(
+  self,
+  age: Reach,
+  edit tree: Tree,
+  from: u32 = root,
+  level: Int = 0,
+) -> Node? {
+  (row, k) = (@rows[from], age % lanes)
+  if row.divisors[k] == 1 { return none }
+  evidence = Evidence.of(
+    u32(row.divisors[k] - 1),
+    u32(row.divisors[k] - row.divisors[k + 1]),
+    row.weights[k],
+  )
+  if level == @reach - k or @children[from] == [no_child; 2] {
+    return context_tree.leaf(evidence, (2 * latest(row.first_history, @reach - k) + 1) << age)
+  }
+
+  var children: [Node?; 2] = [none; 2]
+  for side, child in @children[from] {
+    if child != no_child {
+      children[side] = @copy_lane(age, edit tree, child, level + 1)
+    }
+  }
+
+  tree.branch(evidence, children)
+}
+
+fn latest(history: u64, bins: Reach) -> u64 { history & ((u64(1) << bins) - 1) }
 
 fn bin_at(history: u64, level: Reach) -> Int { Int((history >> level) & 1) }

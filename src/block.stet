@@ -2,7 +2,8 @@
 // grow with its length. The coder starts afresh in each block, but the tree carries on.
 import crc
 import ./coder { Decoder, Encoder }
-import ./context_tree { Tree }
+import ./predictor { Forecast, Predictor }
+import ./run_tree { no_horizon }
 
 pub const max_bins = 1 << 18
 pub const max_code_size = max_bins * coder.max_bytes_per_bin + 1
@@ -19,30 +20,39 @@ pub data Block { spikes_checksum: u32, code: List<u8> }
 pub data WrongSpikes {}
 
 // `spikes` has to be in rising order, with each one inside the block.
-pub fn encode(edit tree: Tree, bins: BinCount, spikes: [Offset]) -> Block {
-  var encoder = Encoder(), done = 0
-  for bin in 0..bins {
-    is_spike = done < spikes.size and spikes[done] == bin
-    done += Int(is_spike)
-    tree.step(spike => {
+pub fn encode(edit predictor: Predictor, bins: BinCount, spikes: [Offset]) -> Block {
+  var encoder = Encoder(), bin = 0
+  for index in 0..=spikes.size {
+    next_spike = Int(spikes.get(index) else max_bins)
+    if index < spikes.size and not bin <= next_spike < bins {
+      panic("a block's spikes are out of order, or past its end")
+    }
+
+    if bin == bins { break }
+
+    horizon = if index < spikes.size { next_spike + 1 - bin } else { no_horizon }
+    _ = predictor.run(bins - bin, :horizon(horizon), spike => {
+      is_spike = bin == next_spike
       encoder.put(spike, is_spike)
+      bin += 1
       is_spike
     })
   }
 
-  if done < spikes.size { panic("a block's spikes are out of order, or past its end") }
   Block { spikes_checksum: checksum(spikes), code: encoder.finish() }
 }
 
-// `tree` has to be as the encoder's was at the start of this block.
-pub fn decode(edit tree: Tree, bins: BinCount, block: Block) -> List<Offset> {
-  var decoder = Decoder(block.code), spikes = List<Offset>()
-  for bin in 0..bins {
-    tree.step(spike => {
-      is_spike = decoder.next(spike)
-      if is_spike { spikes.push(u32(bin)) }
-      is_spike
-    })
+// A run that outlasts its forecast has to be started again, so the forecast errs on the long side.
+const forecast_margin = 0.9
+
+// `predictor` has to be as the encoder's was at the start of this block.
+pub fn decode(edit predictor: Predictor, bins: BinCount, block: Block) -> List<Offset> {
+  var decoder = Decoder(block.code), spikes = List<Offset>(), bin = 0
+  while bin < bins {
+    forecast = Forecast.longer_share(forecast_margin * decoder.position())
+    silent_bins = predictor.run(bins - bin, forecast, spike => decoder.next(spike)) else break
+    spikes.push(u32(bin + silent_bins))
+    bin += silent_bins + 1
   }
 
   if not decoder.is_at_end() or checksum(spikes) != block.spikes_checksum { fail WrongSpikes {} }

@@ -14,7 +14,8 @@ test "blocks come back one after another, even from a tree that fills" (
   depth: Depth,
   spare_nodes: u8,
 ) {
-  var sender = Tree(depth, Int(spare_nodes) + 1), receiver = Tree(depth, Int(spare_nodes) + 1)
+  var sender = Predictor(depth, max_bins, Int(spare_nodes) + 1)
+  var receiver = Predictor(depth, max_bins, Int(spare_nodes) + 1)
   for bins in blocks {
     block = encode(edit sender, bins.size, offsets(bins))
     expect decode(edit receiver, bins.size, block) == offsets(bins)
@@ -23,14 +24,14 @@ test "blocks come back one after another, even from a tree that fills" (
 
 test "a spike comes back after the longest silence that a block holds" {
   spikes: List<Offset> = [max_bins - 1]
-  var sender = Tree(8), receiver = Tree(8)
+  var sender = Predictor(8, max_bins), receiver = Predictor(8, max_bins)
   block = encode(edit sender, max_bins, spikes)
   expect block.code.size <= 5
   expect decode(edit receiver, max_bins, block) == spikes
 }
 
 test "a changed code, or the wrong tree, is noticed" {
-  var sender = Tree(8)
+  var sender = Predictor(8, max_bins)
   block = encode(edit sender, 100, [3, 5, 7, 9, 11, 13, 40, 42, 44, 46, 90])
   (depth, code) = match each(0..3) {
     0 => (0, block.code)
@@ -38,6 +39,6 @@ test "a changed code, or the wrong tree, is noticed" {
     else => (8, block.code.reversed())
   }
 
-  var receiver = Tree(depth)
+  var receiver = Predictor(depth, max_bins)
   expect decode(edit receiver, 100, Block { ..block, code }) fails WrongSpikes {}
 }

@@ -80,6 +80,12 @@ pub inline fn Decoder.next(edit self, spike: Probability) -> Bool {
   is_spike
 }
 
+// Where the code lies in the interval, from 0 to 1. Silence keeps the low end, so the coming one
+// will last until its probability has fallen to about this.
+pub fn Decoder.position(self) -> F64 {
+  (F64(@window) - F64(@interval.low)) / F64(@interval.high - @interval.low)
+}
+
 // Whether an encoder that finished after the bins so far would have written this many bytes.
 pub fn Decoder.is_at_end(self) -> Bool {
   @bytes_read - window_bytes + Int(@interval.last_byte() is not none) == @code.size

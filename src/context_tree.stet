@@ -16,7 +16,7 @@ pub const max_nodes = 1 << 21
 
 pub type Depth = Int where 0 <= it <= max_depth
 type Level = Int where 0 <= it < max_depth
-type Capacity = Int where 1 <= it <= max_nodes
+pub type Capacity = Int where 1 <= it <= max_nodes
 
 // The root is nobody's child, so its index can stand for a missing one.
 const root: u32 = 0
@@ -24,7 +24,7 @@ const no_child = root
 
 // A child's position is the next older bin: 0 for silence, and 1 for a spike. `only_history` means
 // something only while the node has no children.
-type Node { evidence: Evidence, children: [u32; 2] = [no_child; 2], only_history: u64 }
+pub type Node { evidence: Evidence, children: [u32; 2] = [no_child; 2], only_history: u64 }
 
 // One node on the way from the root to the longest stored context, and what it predicted.
 type Visit { node: u32 = root, own: Probability = 1, mixed: Probability = 1 }
@@ -49,9 +49,21 @@ pub fn Tree.is_full(self) -> Bool { @nodes.size + 2 > @capacity }
 
 // Passes the probability of a spike to `observe`, and learns from its answer, which is whether the
 // bin has one. The encoder and the decoder both go through here, so they predict alike.
-pub inline fn Tree.step(edit self, observe: fn(Probability) -> Bool) {
+pub inline fn Tree.step(edit self, observe: fn(Probability) -> Bool) -> ignorable Bool {
   last = @find_path()
-  @learn(last, observe(@predict(last)))
+  is_spike = observe(@predict(last))
+  @learn(last, is_spike)
+  is_spike
+}
+
+// Steps until a bin has a spike. Returns how many silent bins came first, or none if all `max_bins`
+// were silent.
+pub inline fn Tree.run(edit self, max_bins: Size, observe: fn(Probability) -> Bool) -> Size? {
+  for bin in 0..max_bins {
+    if @step(observe) { return bin }
+  }
+
+  none
 }
 
 // Fills in the path's nodes and their own estimates, and returns the level of the last one. An
@@ -119,6 +131,29 @@ inline fn Tree.learn(edit self, last: Depth, is_spike: Bool) {
   // The last node had nothing deeper to be weighed against.
   @nodes[@path[last].node].evidence.count(is_spike)
   @history = ((@history <<% 1) | u64(is_spike)) & low_bits(@depth)
+}
+
+// `leaf`, `branch` and `set_root` build a tree from the bottom up, as it would have grown by
+// itself.
+pub fn leaf(evidence: Evidence, only_history: u64) -> Node { Node { evidence, only_history } }
+
+// Stores the children, unless only one history has passed through them, and returns their parent.
+pub fn Tree.branch(edit self, evidence: Evidence, children: [Node?; 2]) -> Node {
+  var parent = leaf(evidence, 0)
+  for side in 0..2 {
+    child = children[side] else continue
+    if children[1 - side] is none and child.children == [no_child; 2] { return child }
+    if @nodes.size >= @capacity { panic("a tree is built only if it fits") }
+    parent.children[side] = u32(@nodes.size)
+    @nodes.push(child)
+  }
+
+  parent
+}
+
+pub fn Tree.set_root(edit self, node: Node, history: u64) {
+  @nodes[root] = node
+  @history = history & low_bits(@depth)
 }
 
 fn bin_at(history: u64, level: Level) -> Int { Int((history >> level) & 1) }

@@ -10,7 +10,7 @@
 // A lane that's past the depth or the horizon holds nonsense, which is why the wave's arithmetic
 // wraps. It only passes that on to other such lanes.
 import ./band
-import ./evidence { Weight, min_weight }
+import ./evidence { Evidence, Weight, count_limit, min_weight }
 import ./lane
 import ./narrow_lane
 import ./probability { Probability, fraction_bits, one }
@@ -55,13 +55,24 @@ pub type Spine {
 
 // The spine just after a cell's first spike. Until then, every level has seen every bin.
 pub fn Spine.new(depth: Depth, bins: i32) -> Spine {
-  require 1 <= bins < evidence.count_limit
+  require 1 <= bins < count_limit
 
   Spine { depth, divisors: [bins + 1; node_slots], own: [estimate(1, bins + 1); node_slots] }
 }
 
 inline fn estimate(spikes: Int, divisor: Int) -> u32 {
   u32(u64(2 * spikes + 1) * (one / 2) / u64(divisor))
+}
+
+pub fn Spine.evidence(self, level: Int) -> Evidence {
+  Evidence.of(u32(@divisors[level] - 1), u32(@spikes[level]), @weights[level])
+}
+
+// A level has seen one spike for each run that has reached it.
+pub fn Spine.first_level_reached_by_less_than(self, share_of_runs: F64) -> Size? {
+  runs = i32((share_of_runs * F64(@spikes[0])).to_int_clamped(0, count_limit))
+  level = @spikes[..@depth].count(spikes => spikes >= runs)
+  if @spikes[@depth] < runs { level } else { none }
 }
 
 // Goes to the first bin after the last spike, ready to predict up to `horizon` bins. A nearer

@@ -1,0 +1,67 @@
+// Predicts one cell's bins, by the quick tree where it can and by the plain one where it can't.
+import ./context_tree { Capacity, Depth, Tree, max_nodes }
+import ./evidence { count_limit }
+import ./probability { Probability }
+import ./run_tree { RunTree }
+
+// At a smaller depth, the plain tree is quicker.
+const min_quick_depth = 2
+
+// The quick tree takes over at the first spike, and hands back shortly before the tree fills.
+type Stage = before_first_spike(Tree) | quick(RunTree) | plain(Tree)
+
+pub type Predictor { depth: Depth, capacity: Capacity, stage: Stage, bins: Size = 0 }
+
+// What's known of the coming run: how many bins it takes at most, or roughly what share of runs are
+// longer.
+pub type Forecast = horizon(Size) | longer_share(F64)
+
+// `cell_bins` is how many bins it will be given in all. Only the plain tree can halve its counts.
+pub fn Predictor.new(depth: Depth, cell_bins: Size, capacity: Capacity = max_nodes) -> Predictor {
+  tree = Tree(depth, capacity)
+  can_be_quick = depth >= min_quick_depth and cell_bins < count_limit
+  Predictor {
+    depth,
+    capacity,
+    stage: if can_be_quick { :before_first_spike(tree) } else { :plain(tree) },
+  }
+}
+
+pub fn Predictor.is_full(self) -> Bool {
+  match @stage {
+    :before_first_spike(tree) | :plain(tree) => tree.is_full()
+    :quick(_) => false
+  }
+}
+
+// Passes on each bin's probability of a spike, until `observe` says that it had one. Returns how
+// many silent bins it passed before that, or none if all `max_bins` were silent. A wrong forecast
+// only costs time.
+pub inline fn Predictor.run(
+  edit self,
+  max_bins: Size,
+  forecast: Forecast,
+  observe: fn(Probability) -> Bool,
+) -> Size? {
+  silent_bins = match edit @stage {
+    :before_first_spike(tree) | :plain(tree) => tree.run(max_bins, observe)
+    :quick(tree) => {
+      horizon = match forecast {
+        :horizon(bins) => bins
+        :longer_share(share) => tree.horizon_for(share)
+      }
+
+      tree.run(max_bins, horizon, observe)
+    }
+  }
+
+  @bins += if silent_bins is some(bins) { bins + 1 } else { max_bins }
+  if silent_bins is not none { @choose_tree() }
+  silent_bins
+}
+
+// Call this only just after a spike.
+fn Predictor.choose_tree(edit self) {
+  if @stage is :before_first_spike(_) { @stage = :quick(RunTree(@depth, @capacity, i32(@bins))) }
+  if @stage is :quick(tree) and tree.runs_left() < 1 { @stage = :plain(tree.to_plain()) }
+}

@@ -1,0 +1,96 @@
+// The context tree, rearranged to work a run at a time. A run is the silent bins after a spike, and
+// the spike that ends them.
+//
+// A context is either all silence, and is in the spine, or has a latest spike, and is in the band
+// for that spike's age. The predictions are exactly those of src/context_tree.stet, for as long as
+// that tree wouldn't have filled up or halved a count.
+import ./band { Band }
+import ./context_tree { Capacity, Tree }
+import ./probability { Probability }
+import ./spine { Depth, Spine }
+
+// A horizon that no run gets to.
+pub const no_horizon: Size = 1 << 31
+
+// `older` has the bins before the last spike, with the latest in its lowest bit.
+pub type RunTree {
+  depth: Depth,
+  capacity: Capacity,
+  spine: Box<Spine>,
+  bands: List<Band>,
+  older: u64 = 0,
+}
+
+// The tree just after a cell's first spike, which was in the last of `bins`.
+pub fn RunTree.new(depth: Depth, capacity: Capacity, bins: i32) -> RunTree {
+  bands = List.filled_by(depth.ceil_div(band.lanes), index => Band(depth - 1 - band.lanes * index))
+  RunTree { depth, capacity, spine: Box.of(Spine(depth, bins)), bands }
+}
+
+// How many more runs are sure to leave the plain tree short of full. Each of its nodes is in the
+// spine or in a lane, and a run adds at most `depth` rows to a band.
+pub fn RunTree.runs_left(self) -> Int {
+  rows = @bands.sum(band => Int(band.row_count()))
+  (@capacity - 2 - (@depth + 1) - band.lanes * rows) / (band.lanes * @depth * @bands.size)
+}
+
+// Passes on each bin's probability of a spike, until `observe` says that it had one. Returns how
+// many silent bins it passed before that, or none if all `max_bins` were silent. The next call then
+// carries on with the same run.
+//
+// `horizon` is how many bins a new run is expected to take at most. It only affects the speed.
+pub inline fn RunTree.run(
+  edit self,
+  max_bins: Size,
+  horizon: Size,
+  observe: fn(Probability) -> Bool,
+) -> Size? {
+  before = @spine.silent_bins
+  var observed = before
+  if before == 0 { @start(horizon) }
+  loop {
+    var repeats = observed - @spine.silent_bins
+    has_spike = @spine.advance(min(before + max_bins, @spine.horizon), spike => {
+      repeats -= 1
+      repeats < 0 and observe(spike)
+    })
+
+    observed = @spine.silent_bins
+    if has_spike { break }
+    if observed == before + max_bins { return none }
+    @start(no_horizon)
+  }
+
+  @spine.learn()
+  for index in 0..min(observed / band.lanes + 1, @bands.size) {
+    @bands[index].learn(observed - band.lanes * index)
+  }
+
+  @older = after_run(@older, observed)
+  observed - before
+}
+
+fn RunTree.start(edit self, horizon: Size) {
+  @spine.start(horizon, index => @bands[index].predict(@older))
+}
+
+fn after_run(older: u64, silent_bins: Size) -> u64 {
+  if silent_bins < 64 { ((older <<% 1) | 1) <<% silent_bins } else { 0 }
+}
+
+// Returns a horizon that less than this share of the runs so far have gone past.
+pub fn RunTree.horizon_for(self, share: F64) -> Size {
+  @spine.first_level_reached_by_less_than(share) else no_horizon
+}
+
+// Call this only between runs.
+pub fn RunTree.to_plain(self) -> Tree {
+  var tree = Tree(@depth, @capacity), top = context_tree.leaf(@spine.evidence(@depth), 0)
+  for level in reverse 0..@depth {
+    after_spike = @bands[level / band.lanes].copy_lane(level, edit tree)
+    top = tree.branch(@spine.evidence(level), [top, after_spike])
+  }
+
+  tree.set_root(top, (@older <<% 1) | 1)
+  tree
+}
