@@ -5,6 +5,9 @@
 //
 //   header  the depth (1 byte), the number of bins (8 bytes) and the name
 //   block   the CRC-32 of its spikes' offsets (4 bytes) and the arithmetic code
+//
+// Blocks are collected in batches, and the cells in a batch are coded side by side, on all cores.
+import bitset { BitSet }
 import cursor
 import ./block { BinCount, Block, Offset }
 import ./context_tree { Depth }
@@ -12,29 +15,59 @@ import ./frames
 import ./predictor { Predictor }
 import ./train_text { Cell, Line }
 
+// A batch keeps a bit for each bin, so its spikes take 8 MiB at most, however many there are.
+const default_batch_frames = 256
+
 // What a cell's train held, and what it took to code.
 pub data Summary { cell: Cell, spikes: Size = 0, code_bytes: Size = 0, filled_tree: Bool = false }
 
-// A cell's train, of which the bins before `start` have been coded.
-type Train { predictor: Predictor, bins: Size, start: Size = 0 }
+// A cell's train, of which the bins before `collected` have gone into batches, and those before
+// `coded` have been coded.
+type Train { cell: Cell, predictor: Predictor, collected: Size = 0, coded: Size = 0 }
 
-fn Train.is_done(self) -> Bool { @start >= @bins }
+fn Train.new(take cell: Cell, depth: Depth) -> Train {
+  Train { predictor: Predictor(depth, cell.bins), cell }
+}
 
-fn Train.next_block_bins(self) -> BinCount { min(@bins - @start, block.max_bins) }
+fn Train.is_collected(self) -> Bool { @collected >= @cell.bins }
 
-// `spikes` are those of the block that's being collected.
-type OpenCell { train: Train, spikes: List<Offset> = [], summary: Summary }
+fn Train.block_bins(self, start: Size) -> BinCount { min(@cell.bins - start, block.max_bins) }
 
+// Frees the tree after the last block, so that a core only has one at a time.
+fn Train.end_block(edit self) {
+  @coded += @block_bins(@coded)
+  if @coded >= @cell.bins { @predictor = Predictor(0, 0) }
+}
+
+// One cell's part of a batch: the spikes of the blocks to be coded, and the payloads to be written.
+type Packing { train: Train, summary: Summary, blocks: List<BitSet> = [], payloads: List<List<u8>> }
+
+fn Packing.code(edit self) {
+  for spikes in take @blocks.take() {
+    offsets: List<Offset> = spikes.iter().map(offset => u32(offset))
+    coded = block.encode(edit @train.predictor, @train.block_bins(@train.coded), offsets)
+    @payloads.push(concat([coded.spikes_checksum.le_bytes(), coded.code]))
+    @summary.spikes += offsets.size
+    @summary.code_bytes += coded.code.size
+    @summary.filled_tree = @train.predictor.is_full()
+    @train.end_block()
+  }
+}
+
+// `spikes` are those of the block that's being collected, which belongs to the batch's last cell.
 pub type Compressor {
   depth: Depth,
-  parser: train_text.Parser,
-  file: frames.Writer,
-  open: OpenCell? = none,
+  batch_frames: Size,
+  parser: train_text.Parser = train_text.Parser(),
+  file: frames.Writer = frames.Writer(),
+  spikes: BitSet = BitSet(),
+  batch: List<Packing> = [],
+  frames_in_batch: Size = 0,
   summaries: List<Summary> = [],
 }
 
-pub fn Compressor.new(depth: Depth) -> Compressor {
-  Compressor { depth, parser: train_text.Parser(), file: frames.Writer() }
+pub fn Compressor.new(depth: Depth, batch_frames: Size = default_batch_frames) -> Compressor {
+  Compressor { depth, batch_frames }
 }
 
 // Takes the next line of the recording, and passes on any of the file that it completes.
@@ -43,14 +76,18 @@ pub fn Compressor.add_line<E>(edit self, text: [u8], write: fn([u8]) fails E) {
   match line {
     :cell(cell) => {
       @close_cell(write)
-      @file.put(concat([[u8(@depth)], u64(cell.bins).le_bytes(), cell.name]))
-      train = Train { predictor: Predictor(@depth, cell.bins), bins: cell.bins }
-      @open = OpenCell { train, summary: Summary { cell } }
+      header = concat([[u8(@depth)], u64(cell.bins).le_bytes(), cell.name])
+      @batch.push(Packing {
+        train: Train(cell, @depth),
+        summary: Summary { cell },
+        payloads: [header],
+      })
+
+      @count_frame(write)
     }
     :spike(bin) => {
-      edit open = @open else panic("the parser lets no spike come before a cell")
-      while bin - open.train.start >= block.max_bins { open.write_block(edit @file, write) }
-      open.spikes.push(u32(bin - open.train.start))
+      while bin - @block_start() >= block.max_bins { @close_block(write) }
+      @spikes.add(bin - @block_start())
     }
   }
 }
@@ -58,26 +95,42 @@ pub fn Compressor.add_line<E>(edit self, text: [u8], write: fn([u8]) fails E) {
 // Passes on the rest of the file.
 pub fn Compressor.finish<E>(take self, write: fn([u8]) fails E) -> List<Summary> {
   @close_cell(write)
+  @write_batch(write)
   write(@file.finish())
   take @summaries
 }
 
-fn Compressor.close_cell<E>(edit self, write: fn([u8]) fails E) {
-  var open = @open.take() else return
-  while not open.train.is_done() { open.write_block(edit @file, write) }
-  write(@file.take_output())
-  @summaries.push(Summary { ..open.summary, filled_tree: open.train.predictor.is_full() })
+fn Compressor.block_start(self) -> Size {
+  @batch.last()?.train.collected else panic("the parser lets no spike come outside a cell")
 }
 
-fn OpenCell.write_block<E>(edit self, edit file: frames.Writer, write: fn([u8]) fails E) {
-  bins = @train.next_block_bins()
-  coded = block.encode(edit @train.predictor, bins, @spikes)
-  file.put(concat([coded.spikes_checksum.le_bytes(), coded.code]))
-  write(file.take_output())
-  @train.start += bins
-  @summary.spikes += @spikes.size
-  @summary.code_bytes += coded.code.size
-  @spikes.clear()
+fn Compressor.close_cell<E>(edit self, write: fn([u8]) fails E) {
+  while @batch.last() is some(open) and not open.train.is_collected() { @close_block(write) }
+}
+
+fn Compressor.close_block<E>(edit self, write: fn([u8]) fails E) {
+  edit open = @batch[@batch.size - 1]
+  open.blocks.push(replace(edit @spikes, BitSet()))
+  open.train.collected += open.train.block_bins(open.train.collected)
+  @count_frame(write)
+}
+
+fn Compressor.count_frame<E>(edit self, write: fn([u8]) fails E) {
+  @frames_in_batch += 1
+  if @frames_in_batch >= @batch_frames { @write_batch(write) }
+}
+
+// A cell with more blocks to come stays for the next batch.
+fn Compressor.write_batch<E>(edit self, write: fn([u8]) fails E) {
+  @batch.parallel_each((_, edit part) => part.code())
+  for edit part in @batch {
+    for payload in part.payloads.take() { @file.put(payload) }
+    write(@file.take_output())
+    if part.train.is_collected() { @summaries.push(part.summary) }
+  }
+
+  @batch.retain(part => not part.train.is_collected())
+  @frames_in_batch = 0
 }
 
 // The frames are intact, but the compressor can't have written what's in them.
@@ -87,32 +140,98 @@ pub table Malformed | message: Str {
   missing_blocks    | "it's damaged: a cell ends before its last bin"
 }
 
-// `train` is none while a cell's header is expected.
-pub type Decompressor { file: frames.Reader, train: Train? = none }
+// One cell's part of a batch: the payloads to be decoded, and each decoded block's first bin and
+// spikes.
+type Unpacking {
+  train: Train,
+  is_named: Bool = false,
+  payloads: List<List<u8>> = [],
+  blocks: List<(Size, BitSet)> = [],
+}
 
-pub fn Decompressor.new() -> Decompressor { Decompressor { file: frames.Reader() } }
-
-// Takes the next piece of the file, and passes on the text that it completes. That text is only
-// known to be the whole recording once `finish` has succeeded.
-pub fn Decompressor.feed<E>(edit self, piece: [u8], write: fn([u8]) fails E) {
-  for payload in @file.feed(piece) {
-    var text = ""
-    if edit @train is some(train) {
-      train.read_block(payload, edit text)
-    } else {
-      (depth, cell) = parse_header(payload) else fail Malformed.bad_header
-      Line.cell(cell).add_to(edit text)
-      @train = Train { predictor: Predictor(depth, cell.bins), bins: cell.bins }
+fn Unpacking.decode(edit self) {
+  for payload in take @payloads.take() {
+    spikes_checksum = payload.le32(0) else fail Malformed.wrong_spikes
+    coded = Block { spikes_checksum, code: payload[4..] }
+    bins = @train.block_bins(@train.coded)
+    offsets = block.decode(edit @train.predictor, bins, coded) catch _ {
+      fail Malformed.wrong_spikes
     }
 
-    write(text)
-    if @train is some(train) and train.is_done() { @train = none }
+    // The last goes in first, so that the set only has to grow once.
+    var spikes = BitSet()
+    for offset in reverse offsets { spikes.add(offset) }
+    @blocks.push((@train.coded, spikes))
+    @train.end_block()
   }
 }
 
-pub fn Decompressor.finish(take self) {
+fn Unpacking.write_text<E>(edit self, write: fn([u8]) fails E) {
+  var text = ""
+  if not @is_named { Line.cell(@train.cell).add_to(edit text) }
+  @is_named = true
+  write(text)
+  for (start, spikes) in @blocks.take() {
+    text.clear()
+    for offset in spikes.iter() { Line.spike(start + offset).add_to(edit text) }
+    write(text)
+  }
+}
+
+pub type Decompressor {
+  batch_frames: Size,
+  file: frames.Reader = frames.Reader(),
+  batch: List<Unpacking> = [],
+  frames_in_batch: Size = 0,
+}
+
+pub fn Decompressor.new(batch_frames: Size = default_batch_frames) -> Decompressor {
+  Decompressor { batch_frames }
+}
+
+// Takes the next piece of the file, and passes on the text of any batch that it completes. That
+// text is only known to be the whole recording once `finish` has succeeded.
+pub fn Decompressor.feed<E>(edit self, piece: [u8], write: fn([u8]) fails E) {
+  payloads = @file.feed(piece) catch refusal {
+    @decode_batch()
+    fail refusal
+  }
+
+  for payload in take payloads {
+    // A code that takes more room than a block's spikes counts as several, to keep memory capped.
+    @frames_in_batch += (8 * payload.size).ceil_div(block.max_bins)
+    @add_frame(payload)
+    if @frames_in_batch >= @batch_frames { @write_batch(write) }
+  }
+}
+
+// Passes on the rest of the text.
+pub fn Decompressor.finish<E>(take self, write: fn([u8]) fails E) {
+  @write_batch(write)
   @file.finish()
-  if @train is not none { fail Malformed.missing_blocks }
+  if not @batch.is_empty() { fail Malformed.missing_blocks }
+}
+
+fn Decompressor.add_frame(edit self, take payload: List<u8>) {
+  if edit @batch.last() is some(open) and not open.train.is_collected() {
+    open.payloads.push(payload)
+    open.train.collected += open.train.block_bins(open.train.collected)
+  } else if parse_header(payload) is some((depth, cell)) {
+    @batch.push(Unpacking { train: Train(cell, depth) })
+  } else {
+    @decode_batch()
+    fail Malformed.bad_header
+  }
+}
+
+// This also comes before any other refusal, so that the earlier fault is the one that's reported.
+fn Decompressor.decode_batch(edit self) { @batch.parallel_each((_, edit part) => part.decode()) }
+
+fn Decompressor.write_batch<E>(edit self, write: fn([u8]) fails E) {
+  @decode_batch()
+  for edit part in @batch { part.write_text(write) }
+  @batch.retain(part => not part.train.is_collected())
+  @frames_in_batch = 0
 }
 
 fn parse_header(payload: [u8]) -> (Depth, Cell)? {
@@ -120,13 +239,4 @@ fn parse_header(payload: [u8]) -> (Depth, Cell)? {
   (depth, bins) = (fields.u8(), fields.le64()) catch _ { return none }
   cell = Cell { name: try train_text.parse_name(fields.rest), bins: try Size.of(bins) }
   (try Depth.of(depth), cell)
-}
-
-fn Train.read_block(edit self, payload: [u8], edit text: Text) {
-  spikes_checksum = payload.le32(0) else fail Malformed.wrong_spikes
-  bins = @next_block_bins()
-  coded = Block { spikes_checksum, code: payload[4..] }
-  spikes = block.decode(edit @predictor, bins, coded) catch _ { fail Malformed.wrong_spikes }
-  for offset in spikes { Line.spike(@start + offset).add_to(edit text) }
-  @start += bins
 }

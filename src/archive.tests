@@ -1,14 +1,18 @@
-fn compress(text: Str, depth: Depth) -> (List<u8>, List<Summary>) {
-  var compressor = Compressor(depth), file = List<u8>()
+fn compress(
+  text: Str,
+  depth: Depth,
+  batch_frames: Size = default_batch_frames,
+) -> (List<u8>, List<Summary>) {
+  var compressor = Compressor(depth, batch_frames), file = List<u8>()
   for line in text.split('\n') { compressor.add_line(line, bytes => file.extend(bytes)) }
   summaries = compressor.finish(bytes => file.extend(bytes))
   (file, summaries)
 }
 
-fn decompress(file: [u8]) -> Text {
-  var decompressor = Decompressor(), text = List<u8>()
+fn decompress(file: [u8], batch_frames: Size = default_batch_frames) -> Text {
+  var decompressor = Decompressor(batch_frames), text = List<u8>()
   for piece in file.chunks(16) { decompressor.feed(piece, bytes => text.extend(bytes)) }
-  decompressor.finish()
+  decompressor.finish(bytes => text.extend(bytes))
   text.into_text() else panic("the text isn't UTF-8")
 }
 
@@ -58,6 +62,21 @@ test "spikes on the edges of blocks come back" {
   (file, summaries) = compress(text, 2)
   expect decompress(file) == text
   expect summaries.sum(summary => Int(summary.spikes)) == text.lines().size - summaries.size
+}
+
+test "it makes no difference where a batch ends" {
+  edge = block.max_bins
+  text = "cell a 9\n3\n4\ncell none 0\ncell b {2 * edge + 9}\n7\n{edge}\n{2 * edge + 1}\ncell c 5\n"
+  batch_frames = each(1, 2, 3, 5)
+  (file, summaries) = compress(text, 0, batch_frames)
+  expect (file, summaries) == compress(text, 0)
+  expect decompress(file, batch_frames) == text
+}
+
+test "a wrong block is reported before a later fault" {
+  start: List<List<u8>> = [header(8, 5, "a"), [1, 2, 3, 4, 5]]
+  file = each(framed(start + [[8]]), framed(start + [header(8, 0, "b")]) + [0], framed(start)[..40])
+  expect decompress(file) fails Malformed.wrong_spikes
 }
 
 test "an impossible header is refused" {

@@ -73,7 +73,7 @@ fn decompress(input: Path, output: Path) {
   io.save_with(output, write => {
     var decompressor = archive.Decompressor()
     while pieces.next() is some(piece) { decompressor.feed(piece, write) }
-    decompressor.finish()
+    decompressor.finish(write)
   })
 }
 
