@@ -21,25 +21,44 @@ pub data WrongSpikes {}
 
 // `spikes` has to be in rising order, with each one inside the block.
 pub fn encode(edit predictor: Predictor, bins: BinCount, spikes: [Offset]) -> Block {
-  var encoder = Encoder(), bin = 0
-  for index in 0..=spikes.size {
-    next_spike = Int(spikes.get(index) else max_bins)
-    if index < spikes.size and not bin <= next_spike < bins {
-      panic("a block's spikes are out of order, or past its end")
-    }
+  var silences = List<Size>(), end = 0
+  for spike in spikes {
+    if not end <= spike < bins { panic("a block's spikes are out of order, or past its end") }
+    silences.push(spike - end)
+    end = spike + 1
+  }
 
-    if bin == bins { break }
+  var encoder = Encoder(), done = 0
+  while done < silences.size {
+    encode_run(edit predictor, edit encoder, silences[done], has_spike: true)
+    done += 1
+    done += predictor.known_runs(
+      silences[done..],
+      (spike, is_spike) => encoder.put(spike, is_spike),
+    )
+  }
 
-    horizon = if index < spikes.size { next_spike + 1 - bin } else { no_horizon }
-    _ = predictor.run(bins - bin, :horizon(horizon), spike => {
-      is_spike = bin == next_spike
-      encoder.put(spike, is_spike)
-      bin += 1
-      is_spike
-    })
+  if end < bins {
+    encode_run(edit predictor, edit encoder, bins - end, has_spike: false)
   }
 
   Block { spikes_checksum: checksum(spikes), code: encoder.finish() }
+}
+
+fn encode_run(
+  edit predictor: Predictor,
+  edit encoder: Encoder,
+  silent_bins: Size,
+  has_spike: Bool,
+) {
+  bins = silent_bins + Int(has_spike)
+  var bin = 0
+  _ = predictor.run(bins, :horizon(if has_spike { bins } else { no_horizon }), spike => {
+    is_spike = bin == silent_bins
+    encoder.put(spike, is_spike)
+    bin += 1
+    is_spike
+  })
 }
 
 // A run that outlasts its forecast has to be started again, so the forecast errs on the long side.

@@ -1,4 +1,5 @@
-import ./context_tree { Depth }
+import random
+import ./context_tree { Capacity, Depth, Tree, max_nodes }
 
 fn offsets(bins: [Bool]) -> List<Offset> {
   var spikes = List<Offset>()
@@ -20,6 +21,35 @@ test "blocks come back one after another, even from a tree that fills" (
     block = encode(edit sender, bins.size, offsets(bins))
     expect decode(edit receiver, bins.size, block) == offsets(bins)
   }
+}
+
+// Compares each block's code with what the plain tree gives, one bin at a time.
+fn expect_plain_codes(depth: Depth, capacity: Capacity, blocks: [List<Bool>]) {
+  var plain = Tree(depth, capacity)
+  var sender = Predictor(depth, max_bins, capacity), receiver = Predictor(depth, max_bins, capacity)
+  for bins in blocks {
+    var encoder = Encoder()
+    for is_spike in bins {
+      plain.step(spike => {
+        encoder.put(spike, is_spike)
+        is_spike
+      })
+    }
+
+    block = encode(edit sender, bins.size, offsets(bins))
+    expect block.code == encoder.finish() and sender.is_full() == plain.is_full()
+    expect decode(edit receiver, bins.size, block) == offsets(bins)
+  }
+}
+
+test "a code is the plain tree's" (depth: Depth, blocks: List<List<Bool>>) {
+  expect_plain_codes(depth, max_nodes, blocks)
+}
+
+test "and so it is over several chunks of runs, and when room runs out in one" {
+  var rng = random.new(1)
+  blocks = List.filled_by(3, _ => List.filled_by(2000, _ => rng.chance(0.3)))
+  expect_plain_codes(20, each(5000, 30_000, max_nodes), blocks)
 }
 
 test "a spike comes back after the longest silence that a block holds" {

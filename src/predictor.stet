@@ -60,6 +60,19 @@ pub inline fn Predictor.run(
   silent_bins
 }
 
+// Takes as many of these runs as it can on several cores, and returns how many that was. The rest
+// need `run`. `observe` is given each bin's probability of a spike, and whether it had one. Call
+// this only just after a spike.
+pub fn Predictor.known_runs(
+  edit self,
+  silent_bins: [Size],
+  observe: nonblocking fn(Probability, Bool),
+) -> Size {
+  done = if edit @stage is :quick(tree) { tree.known_runs(silent_bins, observe) } else { return 0 }
+  @choose_tree()
+  done
+}
+
 // Call this only just after a spike.
 fn Predictor.choose_tree(edit self) {
   if @stage is :before_first_spike(_) { @stage = :quick(RunTree(@depth, @capacity, i32(@bins))) }

@@ -4,6 +4,7 @@
 // A context is either all silence, and is in the spine, or has a latest spike, and is in the band
 // for that spike's age. The predictions are exactly those of src/context_tree.stet, for as long as
 // that tree wouldn't have filled up or halved a count.
+import parallel
 import ./band { Band }
 import ./context_tree { Capacity, Tree }
 import ./probability { Probability }
@@ -68,6 +69,77 @@ pub inline fn RunTree.run(
 
   @older = after_run(@older, observed)
   observed - before
+}
+
+// Enough work to be worth handing to other cores, and little enough to stay in their caches.
+const max_chunk_runs = 256
+
+data Run { older: u64, silent_bins: Size }
+
+// `predictions` has a list for each band, with an item for each run that got to it.
+type Chunk { runs: List<Run> = [], predictions: List<List<[u32; band.lanes]>> = [] }
+
+// Does what `run` would for each of these runs, as far as there's room, and returns how many that
+// was. With their lengths known, no band needs anything from the others or from the spine. So the
+// bands work through a chunk side by side, while the spine works through the chunk before.
+pub fn RunTree.known_runs(
+  edit self,
+  silent_bins: [Size],
+  observe: nonblocking fn(Probability, Bool),
+) -> Size {
+  var done: Size = 0, ready = Chunk {}
+  loop {
+    count = min(min(silent_bins.size - done, max_chunk_runs), max(@runs_left(), 0))
+    if count == 0 and ready.runs.is_empty() { return done }
+    runs = silent_bins[done..done + count].map(bins => {
+      Run { older: replace(edit @older, after_run(@older, bins)), silent_bins: bins }
+    })
+
+    edit spine = @spine
+    edit bands = @bands[..]
+    (_, predictions) = parallel.both_complete(
+      () => ready.pass_through(edit spine, observe),
+      () => predict_runs(edit bands, runs),
+    )
+    ready = Chunk { runs, predictions }
+    done += count
+  }
+}
+
+fn predict_runs(edit bands: [Band], runs: [Run]) -> List<List<[u32; band.lanes]>> {
+  var predictions = List.filled(bands.size, List<[u32; band.lanes]>())
+  parallel.each_index(bands.size, index => {
+    var predicted = List<[u32; band.lanes]>()
+    predicted.reserve(runs.size)
+    for run in runs {
+      if run.silent_bins < band.lanes * index { continue }
+      predicted.push(bands[index].predict(run.older))
+      bands[index].learn(run.silent_bins - band.lanes * index)
+    }
+
+    predictions[index] = predicted
+  })
+
+  predictions
+}
+
+fn Chunk.pass_through(self, edit spine: Spine, observe: nonblocking fn(Probability, Bool)) {
+  var used = List.filled(@predictions.size, 0)
+  for run in @runs {
+    var bins_left = run.silent_bins + 1
+    spine.start(bins_left, index => {
+      used[index] += 1
+      @predictions[index][used[index] - 1]
+    })
+
+    _ = spine.advance(spine.horizon, spike => {
+      bins_left -= 1
+      observe(spike, bins_left == 0)
+      bins_left == 0
+    })
+
+    spine.learn()
+  }
 }
 
 fn RunTree.start(edit self, horizon: Size) {
