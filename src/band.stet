@@ -17,25 +17,26 @@ pub const lanes = 8
 pub type Reach = Int where 0 <= it < 64
 
 // `divisors[k]` is one more than lane k's count of bins. A run that gets to one lane and not the
-// next had a spike there, so there's no need to count spikes too. `first_history` is the first to
-// have reached the row, and the only one if it has no children.
+// next had a spike there, so there's no need to count spikes too.
 type Row {
   weights: [Weight; lanes] = [one / 2; lanes],
   divisors: [i32; lanes + 1] = [1; lanes + 1],
-  first_history: u64,
 }
 
 // The root is nobody's child, so its index can stand for a missing one.
 const root: u32 = 0
 const no_child = root
 
-type Visit { own: [Fraction; lanes] = [1; lanes], mixed: [Fraction; lanes] = [1; lanes] }
+type Fractions = [Fraction; lanes]
+type Visit { own: Fractions = [1; lanes], mixed: Fractions = [1; lanes] }
 
-// `children` is apart from `rows` so that a walk stays in the cache. `path[..=last]` has the rows
-// that `history` last led through, and `visits` what they predicted.
+// `children` is apart from `rows` so that a walk stays in the cache. The first history to reach a
+// row is its only one while it has no children. `path[..=last]` has rows that `history` leads
+// through, and `visits` what they predicted.
 pub type Band {
   reach: Reach,
-  rows: List<Row> = [Row { first_history: 0 }],
+  rows: List<Row> = [Row {}],
+  first_histories: List<u64> = [0],
   children: List<[u32; 2]> = [[no_child; 2]],
   history: u64 = 0,
   last: Reach = 0,
@@ -52,48 +53,62 @@ pub fn Band.row_count(self) -> Size { @rows.size }
 pub simd fn Band.predict(edit self, older: u64) -> [u32; lanes] {
   @find_path(latest(older, @reach))
 
-  // Levels go in pairs, to share a division. One that's left over is paired with itself.
-  var mixed: [Fraction; lanes] = [1; lanes], level = @last
-  loop {
-    above = max(level - 1, 0)
-    var own: [[Fraction; lanes]; 2] = [[1; lanes]; 2]
-    lower = @rows[@path[level]]
-    upper = @rows[@path[above]]
-    for k in 0..lanes {
-      (per_lower, per_upper) = lane.reciprocals(F64(lower.divisors[k]), F64(upper.divisors[k]))
-      own[0][k] = lower.estimate(k, per_lower)
-      own[1][k] = upper.estimate(k, per_upper)
-    }
-
-    @mix(level, lower.weights, own[0], edit mixed)
-    if level == 0 { break }
-    @mix(above, upper.weights, own[1], edit mixed)
-    if above == 0 { break }
+  // Each mix waits for the one before, so the estimates are started a pair of levels ahead.
+  has_few_runs = @rows[root].divisors[0] <= lane.max_few_spikes
+  var mixed: Fractions = [1; lanes], level = @last, own = @estimates(@last, has_few_runs)
+  while level >= 2 {
+    ahead = @estimates(level - 2, has_few_runs)
+    @mix(level, own[0], edit mixed)
+    @mix(level - 1, own[1], edit mixed)
+    own = ahead
     level -= 2
   }
+
+  @mix(level, own[0], edit mixed)
+  if level == 1 { @mix(0, own[1], edit mixed) }
 
   var predictions = [u32(0); lanes]
   for k in 0..lanes { predictions[k] = u32(mixed[k]) }
   predictions
 }
 
-inline fn Row.estimate(self, k: Int, reciprocal: F64) -> Fraction {
-  require 0 <= k < lanes
+// Returns the estimates at this level and the one above, which share a division.
+inline fn Band.estimates(self, level: Reach, has_few_runs: Bool) -> [Fractions; 2] {
+  lower = @rows[@path[level]]
+  upper = @rows[@path[max(level - 1, 0)]]
+  var per_bin = [[1.0; lanes]; 2], own: [Fractions; 2] = [[1; lanes]; 2]
+  for k in 0..lanes {
+    (per_bin[0][k], per_bin[1][k]) =
+      lane.reciprocals(F64(lower.divisors[k]), F64(upper.divisors[k]))
+  }
 
-  lane.estimate(F64(@divisors[k]) - F64(@divisors[k + 1]), F64(@divisors[k]), reciprocal)
+  if has_few_runs {
+    for k in 0..lanes {
+      own[0][k] = lane.estimate_of_few(lower.spikes(k), per_bin[0][k])
+      own[1][k] = lane.estimate_of_few(upper.spikes(k), per_bin[1][k])
+    }
+  } else {
+    for k in 0..lanes {
+      own[0][k] = lane.estimate(lower.spikes(k), F64(lower.divisors[k]), per_bin[0][k])
+      own[1][k] = lane.estimate(upper.spikes(k), F64(upper.divisors[k]), per_bin[1][k])
+    }
+  }
+
+  own
 }
 
+inline fn Row.spikes(self, k: Int) -> F64 { F64(@divisors[k]) - F64(@divisors[k + 1]) }
+
 // A lane with nothing deeper predicts by its own estimate, so its weight never moves.
-inline fn Band.mix(
-  edit self,
-  level: Reach,
-  weights: [Weight; lanes],
-  own: [Fraction; lanes],
-  edit mixed: [Fraction; lanes],
-) {
+inline fn Band.mix(edit self, level: Reach, own: Fractions, edit mixed: Fractions) {
+  row = @rows[@path[level]]
   lanes_with_deeper = if level == @last { 0 } else { @reach - level }
   for k in 0..lanes {
-    mixed[k] = if k < lanes_with_deeper { lane.mix(weights[k], own[k], mixed[k]) } else { own[k] }
+    mixed[k] = if k < lanes_with_deeper {
+      lane.mix(row.weights[k], own[k], mixed[k])
+    } else {
+      own[k]
+    }
   }
 
   for k in 0..lanes { @visits[level].own[k] = own[k] }
@@ -102,9 +117,14 @@ inline fn Band.mix(
 
 // Learns that, after the last prediction, this many lanes were silent and the next had a spike. If
 // that's all of them, the spike came in a later band.
-pub simd fn Band.learn(edit self, silent_lanes: Size) {
+//
+// Meanwhile it starts on the path for `next_older`, so that those rows have time to reach the
+// cache. That's only a hint.
+pub simd fn Band.learn(edit self, silent_lanes: Size, next_older: u64) {
   if @rows[root].divisors[0] >= count_limit { panic("a band can't halve its counts") }
 
+  @history = latest(next_older, @reach)
+  var next_row = root, next_last: Int = @last, next_bins = @history
   for level in 0..@last by 2 {
     // The shares are equal in a lane that the run didn't get to, which leaves its weight as it is.
     var own = [[u64(1); lanes]; 2], mixed = [[u64(1); lanes]; 2], per_share = [[1.0; lanes]; 2]
@@ -128,10 +148,22 @@ pub simd fn Band.learn(edit self, silent_lanes: Size) {
       }
 
       count(edit row.divisors, silent_lanes)
+
+      // Past a missing child, this wanders on from the root, which costs less than a branch.
+      @path[level + n] = next_row
+      next_row = @children[next_row][next_bins & 1]
+      next_bins >>= 1
+      next_last = min(next_last, if next_row == no_child { level + n } else { @last })
+      @rows.prefetch(next_row)
     }
   }
 
-  if @last % 2 == 0 { count(edit @rows[@path[@last]].divisors, silent_lanes) }
+  if @last % 2 == 0 {
+    count(edit @rows[@path[@last]].divisors, silent_lanes)
+    @path[@last] = next_row
+  }
+
+  @last = next_last
 }
 
 inline fn share(spike: Fraction, is_silent: Bool) -> u64 {
@@ -163,20 +195,21 @@ inline fn Band.find_path(edit self, history: u64) {
 // Gives a row the child that the history leads to. Returns none if there's no need for one.
 fn Band.grow(edit self, parent: u32, level: Reach) -> u32? {
   if @children[parent] == [no_child; 2] {
-    first_history = @rows[parent].first_history
-    if first_history == @history { return none }
-    heir = @attach(parent, level, @rows[parent])
-    if bin_at(first_history, level) == bin_at(@history, level) { return heir }
+    only_history = @first_histories[parent]
+    if only_history == @history { return none }
+    heir = @attach(parent, level, only_history, @rows[parent])
+    if bin_at(only_history, level) == bin_at(@history, level) { return heir }
   }
 
-  @attach(parent, level, Row { first_history: @history })
+  @attach(parent, level, @history, Row {})
 }
 
-fn Band.attach(edit self, parent: u32, level: Reach, take child: Row) -> u32 {
+fn Band.attach(edit self, parent: u32, level: Reach, history: u64, take row: Row) -> u32 {
   index = u32(@rows.size)
-  @children[parent][bin_at(child.first_history, level)] = index
+  @children[parent][bin_at(history, level)] = index
   @children.push([no_child; 2])
-  @rows.push(child)
+  @first_histories.push(history)
+  @rows.push(row)
   index
 }
 
@@ -197,7 +230,7 @@ pub fn Band.copy_lane(
     row.weights[k],
   )
   if level == @reach - k or @children[from] == [no_child; 2] {
-    return context_tree.leaf(evidence, (2 * latest(row.first_history, @reach - k) + 1) << age)
+    return context_tree.leaf(evidence, (2 * latest(@first_histories[from], @reach - k) + 1) << age)
   }
 
   var children: [Node?; 2] = [none; 2]

@@ -7,9 +7,11 @@ data Run { older: u64, silent_lanes: Int where 0 <= it <= lanes + 1 }
 // Compares a band with a tree that has a node for each lane, level and history.
 fn expect_plain_predictions(reach: Reach, runs: [Run]) {
   var band = Band(reach), nodes = Map<(Int, Int, u64), Evidence>()
-  for run in runs {
+  for at, run in runs {
     predicted = band.predict(run.older)
-    band.learn(run.silent_lanes)
+
+    // Every other hint is wrong.
+    band.learn(run.silent_lanes, runs[(at + 1 + at % 2) % runs.size].older)
     for k in 0..=min(min(run.silent_lanes, lanes - 1), reach) {
       var mixed: Probability = 1
       for level in reverse 0..=reach - k {
@@ -39,4 +41,15 @@ test "and so it does when histories repeat, and share long stretches" {
   })
 
   expect_plain_predictions(each(0, 1, 7, 8, 62, 63), runs)
+}
+
+test "estimates stay exact after millions of runs" {
+  var band = Band(0), rng = random.new(1)
+  for _ in 0..100 {
+    (spikes, silences) = (rng.below(1 << 29), rng.below(1 << 29))
+    band.rows[root].divisors[0] = i32(spikes + silences + 1)
+    band.rows[root].divisors[1] = i32(silences + 1)
+    expect band.predict(0)[0]
+      == Evidence.of(u32(spikes + silences), u32(spikes), one / 2).estimate()
+  }
 }

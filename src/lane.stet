@@ -28,6 +28,15 @@ pub inline fn estimate(spikes: F64, divisor: F64, reciprocal: F64) -> Fraction {
   (if remainder < 0.0 { guess - 1.0 } else { guess }).bits() % one
 }
 
+pub const max_few_spikes = 1 << 19
+
+// With fewer spikes than that, the guess needs no correction. Its four roundings are as if the
+// dividend were off by less than a half, and it's put that far from any multiple of the divisor.
+pub inline fn estimate_of_few(spikes: F64, reciprocal: F64) -> Fraction {
+  dividend = spikes.mul_add(F64(one), F64(one / 2) + 0.5)
+  (dividend.mul_add(reciprocal, -0.5) + rounder).bits() % one
+}
+
 // The factors are 32 bits wide, since a wider product takes three times as long.
 pub inline fn mix(weight: Weight, own: Fraction, deeper: Fraction) -> Fraction {
   difference = i32(Int(own) - Int(deeper))

@@ -11,6 +11,7 @@ fn expect_same_as_evidence(bins: Count, spikes: Count, weight: Weight, deeper: P
     (own_share, mixed_share) = if is_spike { (own, mixed) } else { (one - own, one - mixed) }
     (per_bin, per_share) = reciprocals(F64(bins + 1), F64(mixed_share))
     expect estimate(F64(spikes), F64(bins + 1), per_bin) == u64(own)
+    if spikes < max_few_spikes { expect estimate_of_few(F64(spikes), per_bin) == u64(own) }
 
     var after = copy before
     after.reweigh(own, mixed, is_spike)
@@ -30,6 +31,14 @@ test "a lane agrees with the plain arithmetic at every limit" {
         expect_same_as_evidence(bins, spikes, u32(weight), deeper)
       }
     }
+  }
+}
+
+// One more than each count of bins divides 2^30 - 1, 2^30 + 1 or 2^30.
+test "and where an estimate is a whole number, or as close to one as it can be" {
+  bins: Count = each(331 * 151 * 11 - 1, 1321 * 61 * 13 - 1, (1 << 19) - 1)
+  for spikes in [0, bins / 2 - 1, bins / 2, bins / 2 + 1, bins] {
+    expect_same_as_evidence(bins, spikes, one / 2, 12_345_677)
   }
 }
 

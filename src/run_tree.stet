@@ -63,11 +63,11 @@ pub inline fn RunTree.run(
   }
 
   @spine.learn()
+  @older = after_run(@older, observed)
   for index in 0..min(observed / band.lanes + 1, @bands.size) {
-    @bands[index].learn(observed - band.lanes * index)
+    @bands[index].learn(observed - band.lanes * index, @older)
   }
 
-  @older = after_run(@older, observed)
   observed - before
 }
 
@@ -109,15 +109,14 @@ pub fn RunTree.known_runs(
 fn predict_runs(edit bands: [Band], runs: [Run]) -> List<List<[u32; band.lanes]>> {
   var predictions = List.filled(bands.size, List<[u32; band.lanes]>())
   parallel.each_index(bands.size, index => {
-    var predicted = List<[u32; band.lanes]>()
-    predicted.reserve(runs.size)
-    for run in runs {
-      if run.silent_bins < band.lanes * index { continue }
-      predicted.push(bands[index].predict(run.older))
-      bands[index].learn(run.silent_bins - band.lanes * index)
-    }
-
-    predictions[index] = predicted
+    edit one_band = bands[index]
+    visits = runs.filter(run => run.silent_bins >= band.lanes * index)
+    predictions[index] = List.filled_by(visits.size, at => {
+      predicted = one_band.predict(visits[at].older)
+      next = visits[min(at + 1, visits.size - 1)]
+      one_band.learn(visits[at].silent_bins - band.lanes * index, next.older)
+      predicted
+    })
   })
 
   predictions
