@@ -2,8 +2,8 @@
 // grow with its length. The coder starts afresh in each block, but the tree carries on.
 import crc
 import ./coder { Decoder, Encoder }
-import ./predictor { Forecast, Predictor }
-import ./run_tree { no_horizon }
+import ./predictor { Predictor }
+import ./run_tree { Forecast, no_horizon }
 
 pub const max_bins = 1 << 18
 pub const max_code_size = max_bins * coder.max_bytes_per_bin + 1
@@ -62,13 +62,13 @@ fn encode_run(
 }
 
 // A run that outlasts its forecast has to be started again, so the forecast errs on the long side.
-const forecast_margin = 0.9
+const forecast_margin = 0.98
 
 // `predictor` has to be as the encoder's was at the start of this block.
 pub fn decode(edit predictor: Predictor, bins: BinCount, block: Block) -> List<Offset> {
   var decoder = Decoder(block.code), spikes = List<Offset>(), bin = 0
   while bin < bins {
-    forecast = Forecast.longer_share(forecast_margin * decoder.position())
+    forecast = Forecast.silence_until(forecast_margin * decoder.position())
     silent_bins = predictor.run(bins - bin, forecast, spike => decoder.next(spike)) else break
     spikes.push(u32(bin + silent_bins))
     bin += silent_bins + 1

@@ -23,8 +23,8 @@ pub inline fn mix(weight: Weight, own: u32, deeper: u32) -> u32 {
 // Five roundings go into a weight's change, and each is off by at most 2^-24.
 const slack = F32(6) / F32(1 << 24)
 
-// Returns a bound on each side of the change, for `rounded` to read. If they're equal, they're
-// exact.
+// Returns bounds on the change that are nearer to 0 and farther from it, for `rounded` to read. If
+// they're equal, they're exact.
 pub inline fn weight_change(weight: Weight, own: u32, mixed: u32) -> (F32, F32) {
   scale = signed(weight) / signed(u32(one) -% mixed)
   advantage = signed(mixed -% own)
@@ -34,14 +34,32 @@ pub inline fn weight_change(weight: Weight, own: u32, mixed: u32) -> (F32, F32) 
   )
 }
 
-// From here on, a bin changes an estimate by less than 2^21, and an F32 gets that to within a half.
-pub const min_divisor = 1 << 10
+// Returns the change, given bounds that are no more than one apart. What the larger one leaves over
+// is then small enough for its low 32 bits to show its sign.
+pub inline fn settle_change(weight: Weight, own: u32, mixed: u32, near: F32, far: F32) -> u32 {
+  larger = rounded(if near > far { near } else { far })
+  share = u32(one) -% mixed
+  left = weight *% (mixed -% own) +% share / 2 -% larger *% share
+  larger -% (left >> 31)
+}
+
+// From here on, a bin changes an estimate by less than 2^20. That takes three roundings, and a
+// reciprocal that's off by 2^-22 besides, so it's right to within a half.
+pub const min_divisor = 1 << 11
+
+pub inline fn reciprocal(divisor: u32) -> F32 { 1.0 / signed(divisor) }
+
+// A step of Newton's method, for a divisor that has grown by one. It leaves the divider free for
+// the weights.
+pub inline fn next_reciprocal(before: F32, divisor: u32) -> F32 {
+  (-signed(divisor)).mul_add(before, 1.0).mul_add(before, before)
+}
 
 // Takes an estimate and the remainder of its division, and returns them for a divisor that has
 // grown by one.
-pub inline fn next_estimate(own: u32, remainder: u32, divisor: u32) -> (u32, u32) {
+pub inline fn next_estimate(own: u32, remainder: u32, divisor: u32, per_bin: F32) -> (u32, u32) {
   excess = remainder -% own
-  change = rounded(signed(excess).mul_add(1.0 / signed(divisor), rounder))
+  change = rounded(signed(excess).mul_add(per_bin, rounder))
   left = excess -% change *% divisor
-  (own +% change +% u32.wrap(i32.wrap(left) >> 31), min(left, left +% divisor))
+  (own +% change -% (left >> 31), min(left, left +% divisor))
 }

@@ -7,7 +7,7 @@ fn any_scale(edit rng: Rng, low: Int, high: Int) -> Int {
   if rng.chance(0.5) { low + distance } else { high - distance }
 }
 
-test "a mix is exact, and so is a weight's change when its bounds agree" (seed: Int) {
+test "a mix is exact, and so is a weight's change when its bounds are close" (seed: Int) {
   var rng = random.new(seed), agreed = 0
   for _ in 0..300 {
     weight = u32(any_scale(edit rng, min_weight, one - min_weight))
@@ -15,10 +15,13 @@ test "a mix is exact, and so is a weight's change when its bounds agree" (seed: 
     mixed = Evidence.of(0, 0, weight).mix(own, deeper)
     expect mix(weight, u32(own), u32(deeper)) == mixed
 
-    (low, high) = weight_change(weight, u32(own), u32(mixed))
-    if low != high { continue }
-    agreed += 1
-    expect weight +% rounded(low) == (weight * (one - own) + (one - mixed) / 2) / (one - mixed)
+    (near, far) = weight_change(weight, u32(own), u32(mixed))
+    change = u32.wrap((weight * (one - own) + (one - mixed) / 2) / (one - mixed) - weight)
+    agreed += Int(near == far)
+    if near == far { expect rounded(near) == change }
+    if (far - near).abs() <= 1.0 {
+      expect settle_change(weight, u32(own), u32(mixed), near, far) == change
+    }
   }
 
   expect agreed > 50
@@ -29,7 +32,13 @@ test "the next estimate is exact" (seed: Int) {
   for _ in 0..300 {
     divisor = any_scale(edit rng, min_divisor, count_limit - 1)
     dividend = (2 * any_scale(edit rng, 0, divisor - 1) + 1) * (one / 2)
-    expect next_estimate(u32(dividend / divisor), u32(dividend % divisor), u32(divisor + 1))
-      == (u32(dividend / (divisor + 1)), u32(dividend % (divisor + 1)))
+    per_bin =
+      next_reciprocal(next_reciprocal(reciprocal(u32(divisor - 1)), u32(divisor)), u32(divisor + 1))
+    expect next_estimate(
+      u32(dividend / divisor),
+      u32(dividend % divisor),
+      u32(divisor + 1),
+      per_bin,
+    ) == (u32(dividend / (divisor + 1)), u32(dividend % (divisor + 1)))
   }
 }

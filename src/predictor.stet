@@ -2,7 +2,7 @@
 import ./context_tree { Capacity, Depth, Tree, max_nodes }
 import ./evidence { count_limit }
 import ./probability { Probability }
-import ./run_tree { RunTree }
+import ./run_tree { Forecast, RunTree }
 
 // At a smaller depth, the plain tree is quicker.
 const min_quick_depth = 2
@@ -11,10 +11,6 @@ const min_quick_depth = 2
 type Stage = before_first_spike(Tree) | quick(RunTree) | plain(Tree)
 
 pub type Predictor { depth: Depth, capacity: Capacity, stage: Stage, bins: Size = 0 }
-
-// What's known of the coming run: how many bins it takes at most, or roughly what share of runs are
-// longer.
-pub type Forecast = horizon(Size) | longer_share(F64)
 
 // `cell_bins` is how many bins it will be given in all. Only the plain tree can halve its counts.
 pub fn Predictor.new(depth: Depth, cell_bins: Size, capacity: Capacity = max_nodes) -> Predictor {
@@ -45,14 +41,7 @@ pub inline fn Predictor.run(
 ) -> Size? {
   silent_bins = match edit @stage {
     :before_first_spike(tree) | :plain(tree) => tree.run(max_bins, observe)
-    :quick(tree) => {
-      horizon = match forecast {
-        :horizon(bins) => bins
-        :longer_share(share) => tree.horizon_for(share)
-      }
-
-      tree.run(max_bins, horizon, observe)
-    }
+    :quick(tree) => tree.run(max_bins, forecast, observe)
   }
 
   @bins += if silent_bins is some(bins) { bins + 1 } else { max_bins }

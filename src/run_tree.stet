@@ -7,11 +7,15 @@
 import parallel
 import ./band { Band }
 import ./context_tree { Capacity, Tree }
-import ./probability { Probability }
+import ./probability { Probability, one }
 import ./spine { Depth, Spine }
 
 // A horizon that no run gets to.
 pub const no_horizon: Size = 1 << 31
+
+// What's expected of a run: that it takes at most so many bins, or that it's silent until the
+// chance of so long a silence falls below this. A wrong forecast only costs time.
+pub type Forecast = horizon(Size) | silence_until(F64)
 
 // `older` has the bins before the last spike, with the latest in its lowest bit.
 pub type RunTree {
@@ -39,16 +43,16 @@ pub fn RunTree.runs_left(self) -> Int {
 // many silent bins it passed before that, or none if all `max_bins` were silent. The next call then
 // carries on with the same run.
 //
-// `horizon` is how many bins a new run is expected to take at most. It only affects the speed.
+// A run that outlasts its forecast is started again, without passing on the same bins twice.
 pub inline fn RunTree.run(
   edit self,
   max_bins: Size,
-  horizon: Size,
+  forecast: Forecast,
   observe: fn(Probability) -> Bool,
 ) -> Size? {
   before = @spine.silent_bins
   var observed = before
-  if before == 0 { @start(horizon) }
+  if before == 0 { @start(forecast) }
   loop {
     var repeats = observed - @spine.silent_bins
     has_spike = @spine.advance(min(before + max_bins, @spine.horizon), spike => {
@@ -59,7 +63,7 @@ pub inline fn RunTree.run(
     observed = @spine.silent_bins
     if has_spike { break }
     if observed == before + max_bins { return none }
-    @start(no_horizon)
+    @start(:horizon(no_horizon))
   }
 
   @spine.learn()
@@ -126,11 +130,12 @@ fn Chunk.pass_through(self, edit spine: Spine, observe: nonblocking fn(Probabili
   var used = List.filled(@predictions.size, 0)
   for run in @runs {
     var bins_left = run.silent_bins + 1
-    spine.start(bins_left, index => {
+    for index in 0..min(bins_left.ceil_div(band.lanes), used.size) {
+      spine.enter(index, @predictions[index][used[index]])
       used[index] += 1
-      @predictions[index][used[index] - 1]
-    })
+    }
 
+    spine.start(bins_left)
     _ = spine.advance(spine.horizon, spike => {
       bins_left -= 1
       observe(spike, bins_left == 0)
@@ -141,17 +146,30 @@ fn Chunk.pass_through(self, edit spine: Spine, observe: nonblocking fn(Probabili
   }
 }
 
-fn RunTree.start(edit self, horizon: Size) {
-  @spine.start(horizon, index => @bands[index].predict(@older))
+// Asks only the bands that the run is expected to get to.
+fn RunTree.start(edit self, forecast: Forecast) {
+  var horizon = if forecast is :horizon(bins) { bins } else { no_horizon }, chance = 1.0
+  for index in 0..@bands.size {
+    if band.lanes * index >= horizon { break }
+    predictions = @bands[index].predict(@older)
+    @spine.enter(index, predictions)
+
+    // The spine seldom changes a band's predictions much.
+    :silence_until(least_chance) = forecast else continue
+    var silent_lanes = 0
+    for spike in predictions {
+      chance *= F64(one - Int(spike)) / F64(one)
+      silent_lanes += Int(chance >= least_chance)
+    }
+
+    if silent_lanes < band.lanes { horizon = band.lanes * index + silent_lanes + 1 }
+  }
+
+  @spine.start(horizon)
 }
 
 fn after_run(older: u64, silent_bins: Size) -> u64 {
   if silent_bins < 64 { ((older <<% 1) | 1) <<% silent_bins } else { 0 }
-}
-
-// Returns a horizon that less than this share of the runs so far have gone past.
-pub fn RunTree.horizon_for(self, share: F64) -> Size {
-  @spine.first_level_reached_by_less_than(share) else no_horizon
 }
 
 // Call this only between runs.

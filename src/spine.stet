@@ -9,7 +9,7 @@
 //
 // A lane that's past the depth or the horizon holds nonsense, which is why the wave's arithmetic
 // wraps. It only passes that on to other such lanes.
-import ./band
+import ./band { lanes }
 import ./evidence { Evidence, Weight, count_limit, min_weight }
 import ./lane
 import ./narrow_lane
@@ -19,7 +19,7 @@ const max_levels = 64
 const width = 16
 
 // With room for the leaf, rounded up to a whole vector.
-const node_slots = max_levels + band.lanes
+const node_slots = max_levels + lanes
 
 pub type Depth = Int where 1 <= it <= max_levels
 
@@ -57,37 +57,29 @@ pub type Spine {
 pub fn Spine.new(depth: Depth, bins: i32) -> Spine {
   require 1 <= bins < count_limit
 
-  Spine { depth, divisors: [bins + 1; node_slots], own: [estimate(1, bins + 1); node_slots] }
+  Spine {
+    depth,
+    divisors: [bins + 1; node_slots],
+    own: [u32(dividend(1) / u64(bins + 1)); node_slots],
+  }
 }
 
-inline fn estimate(spikes: Int, divisor: Int) -> u32 {
-  u32(u64(2 * spikes + 1) * (one / 2) / u64(divisor))
-}
+// An estimate is this over the divisor.
+inline fn dividend(spikes: i32) -> u64 { (2 * u64(spikes) + 1) * (one / 2) }
 
 pub fn Spine.evidence(self, level: Int) -> Evidence {
   Evidence.of(u32(@divisors[level] - 1), u32(@spikes[level]), @weights[level])
 }
 
-// A level has seen one spike for each run that has reached it.
-pub fn Spine.first_level_reached_by_less_than(self, share_of_runs: F64) -> Size? {
-  runs = i32((share_of_runs * F64(@spikes[0])).to_int_clamped(0, count_limit))
-  level = @spikes[..@depth].count(spikes => spikes >= runs)
-  if @spikes[@depth] < runs { level } else { none }
+// Takes a band's predictions, for the next `start`.
+pub inline fn Spine.enter(edit self, band_index: Int, predictions: [u32; lanes]) {
+  for k in 0..lanes { @wave.deeper[lanes * band_index + k] = predictions[k] }
 }
 
 // Goes to the first bin after the last spike, ready to predict up to `horizon` bins. A nearer
-// horizon saves work. `predict` gives the predictions of each band that's needed.
-pub inline fn Spine.start(edit self, horizon: Size, predict: fn(Int) -> [u32; band.lanes]) {
-  for index in 0..min(horizon, @depth).ceil_div(band.lanes) {
-    predictions = predict(index)
-    for k in 0..band.lanes { @wave.deeper[band.lanes * index + k] = predictions[k] }
-  }
-
+// horizon saves work. Each band with a bin before the horizon has to be entered first.
+pub simd fn Spine.start(edit self, horizon: Size) {
   (@horizon, @silent_bins) = (horizon, 0)
-  @reset_wave()
-}
-
-simd fn Spine.reset_wave(edit self) {
   for first in 0..@live_levels() by width {
     var remainders = [u32(0); width]
     for k in 0..width {
@@ -134,12 +126,12 @@ pub inline fn Spine.advance(edit self, end: Size, observe: fn(Probability) -> Bo
 
 type Outcome = spike | silence | unsure
 
-// Takes steps in 32-bit lanes, with the wave in registers. It stops after one that it can't be sure
-// of.
-simd fn Spine.sweep<n>(edit self, stop: Int, observe: fn(Probability) -> Bool) -> Outcome {
+// Takes steps with the wave in `n` registers of narrow lanes, and stops after one that it can't be
+// sure of. The slowest chain goes through the weights, so each step starts on those first.
+simd fn Spine.sweep<n>(edit self, stop: Size, observe: fn(Probability) -> Bool) -> Outcome {
   var weights: [[Weight; width]; n] = [[one / 2; width]; n]
-  var own = [[u32(0); width]; n], remainders = [[u32(0); width]; n]
-  var divisors = [[u32(0); width]; n], deeper = [[u32(0); width]; n]
+  var own = [[u32(0); width]; n], remainders = [[u32(0); width]; n], deeper = [[u32(0); width]; n]
+  var divisors = [[u32(0); width]; n], per_bin = [[F32(0); width]; n]
   var step = @silent_bins, outcome = Outcome.silence
   for v in 0..n {
     for k in 0..width { weights[v][k] = @wave.weights[width * v + k] }
@@ -148,77 +140,73 @@ simd fn Spine.sweep<n>(edit self, stop: Int, observe: fn(Probability) -> Bool) -
     for k in 0..width { deeper[v][k] = @wave.deeper[width * v + k] }
     for k in 0..width {
       divisors[v][k] = u32.wrap(@divisors[width * v + k]) +% u32.wrap(step)
+      per_bin[v][k] = narrow_lane.reciprocal(divisors[v][k])
     }
   }
 
   (depth, horizon, trail_mask) = (@depth, @horizon, @trail_mask())
-  while step < stop {
-    var mixed = [[u32(0); width]; n]
-    edit passed = @trail[step & trail_mask]
+  (leaf_dividend, leaf_divisor) = (dividend(@spikes[depth]), u32(@divisors[depth]))
+  while step < stop and outcome is :silence {
+    var mixed = [[u32(0); width]; n], changes = [[u32(0); width]; n]
+    var next_own = [[u32(0); width]; n]
+    var near = [[F32(0); width]; n], far = [[F32(0); width]; n]
     for v in 0..n {
       for k in 0..width {
         mixed[v][k] = narrow_lane.mix(weights[v][k], own[v][k], deeper[v][k])
       }
+    }
 
+    for v in 0..n {
+      for k in 0..width {
+        (near[v][k], far[v][k]) = narrow_lane.weight_change(weights[v][k], own[v][k], mixed[v][k])
+      }
+    }
+
+    edit passed = @trail[step & trail_mask]
+    for v in 0..n {
       for k in 0..width { passed.weights[width * v + k] = weights[v][k] }
       for k in 0..width { passed.own[width * v + k] = own[v][k] }
       for k in 0..width { passed.mixed[width * v + k] = mixed[v][k] }
+      for k in 0..width {
+        divisors[v][k] +%= 1
+        per_bin[v][k] = narrow_lane.next_reciprocal(per_bin[v][k], divisors[v][k])
+        (next_own[v][k], remainders[v][k]) =
+          narrow_lane.next_estimate(own[v][k], remainders[v][k], divisors[v][k], per_bin[v][k])
+      }
     }
 
+    live_levels = min(horizon - step - 1, depth)
+    for v in 0..n {
+      for k in 0..width { changes[v][k] = narrow_lane.rounded(near[v][k]) }
+    }
+
+    if first_level<n>((v, k) => near[v][k] != far[v][k]) < live_levels {
+      if first_level<n>((v, k) => (far[v][k] - near[v][k]).abs() > 1.0) < live_levels {
+        outcome = :unsure
+      }
+
+      for v in 0..n {
+        for k in 0..width {
+          changes[v][k] =
+            narrow_lane.settle_change(weights[v][k], own[v][k], mixed[v][k], near[v][k], far[v][k])
+        }
+      }
+    }
+
+    for v in 0..n {
+      for k in 0..width {
+        weights[v][k] = (weights[v][k] +% changes[v][k]).clamp(min_weight, one - min_weight)
+      }
+    }
+
+    own = next_own
     if observe(mixed[0][0]) {
       @silent_bins = step
       return :spike
     }
 
-    leaf = estimate(@spikes[depth], @divisors[depth] + step)
-    var unsure = u64(0)
-    for v in 0..n {
-      var low = [F32(0); width], high = [F32(0); width], differ = u16(0)
-      for k in 0..width {
-        (low[k], high[k]) = narrow_lane.weight_change(weights[v][k], own[v][k], mixed[v][k])
-      }
-
-      for k in 0..width {
-        differ |= if low[k] != high[k] { u16(1) << k } else { 0 }
-      }
-
-      for k in 0..width {
-        weights[v][k] =
-          (weights[v][k] +% narrow_lane.rounded(low[k])).clamp(min_weight, one - min_weight)
-      }
-
-      unsure |= u64(differ) << (width * v)
-
-      for k in 0..width {
-        divisors[v][k] +%= 1
-        (own[v][k], remainders[v][k]) =
-          narrow_lane.next_estimate(own[v][k], remainders[v][k], divisors[v][k])
-      }
-
-      for k in 0..width {
-        deeper[v][k] = if k + 1 < width {
-          mixed[v][k + 1]
-        } else if v + 1 < n {
-          mixed[v + 1][0]
-        } else {
-          leaf
-        }
-      }
-    }
-
-    for k in 0..width {
-      deeper[n - 1][k] = if i32(width * (n - 1) + k + 1) < i32(depth) {
-        deeper[n - 1][k]
-      } else {
-        leaf
-      }
-    }
-
+    deeper = toward_root<n>(mixed, u32(leaf_dividend / u64(leaf_divisor + step)), depth)
     step += 1
-    if unsure.trailing_zeros() < min(horizon - step, depth) {
-      outcome = :unsure
-      break
-    }
   }
 
   for v in 0..n {
@@ -232,6 +220,44 @@ simd fn Spine.sweep<n>(edit self, stop: Int, observe: fn(Probability) -> Bool) -
   outcome
 }
 
+// Returns 64 if there's none.
+inline fn first_level<n>(is_wanted: fn(Int, Int) -> Bool) -> Int {
+  var levels = u64(0)
+  for v in 0..n {
+    var wanted = u16(0)
+    for k in 0..width {
+      wanted |= if is_wanted(v, k) { u16(1) << k } else { 0 }
+    }
+
+    levels |= u64(wanted) << (width * v)
+  }
+
+  levels.trailing_zeros()
+}
+
+// Hands each level's prediction to the level above, and the leaf's to the last that has a weight.
+inline fn toward_root<n>(mixed: [[u32; width]; n], leaf: u32, depth: Depth) -> [[u32; width]; n] {
+  var deeper = [[u32(0); width]; n]
+  for v in 0..n {
+    for k in 0..width {
+      deeper[v][k] = if k + 1 < width {
+        mixed[v][k + 1]
+      } else if v + 1 < n {
+        mixed[v + 1][0]
+      } else {
+        leaf
+      }
+    }
+  }
+
+  for k in 0..width {
+    is_above_leaf = i32(width * (n - 1) + k + 1) >= i32(depth)
+    deeper[n - 1][k] = if is_above_leaf { leaf } else { deeper[n - 1][k] }
+  }
+
+  deeper
+}
+
 // The trail is a ring with a step for each level. Using no more of it than that keeps it in the
 // cache.
 inline fn Spine.trail_mask(self) -> Int {
@@ -243,27 +269,27 @@ inline fn Spine.trail_mask(self) -> Int {
 simd fn Spine.redo_step(edit self) {
   passed = @trail[(@silent_bins - 1) & @trail_mask()]
   step = i32(@silent_bins)
-  for first in 0..@live_levels() by band.lanes {
-    var own = [u64(0); band.lanes], mixed = [u64(0); band.lanes], divisors = [i32(0); band.lanes]
-    var per_bin = [0.0; band.lanes], per_share = [0.0; band.lanes]
-    for k in 0..band.lanes {
+  for first in 0..@live_levels() by lanes {
+    var own = [u64(0); lanes], mixed = [u64(0); lanes], divisors = [i32(0); lanes]
+    var per_bin = [0.0; lanes], per_share = [0.0; lanes]
+    for k in 0..lanes {
       own[k] = u64(u32(one) -% passed.own[first + k])
       mixed[k] = u64(u32(one) -% passed.mixed[first + k])
       divisors[k] = @divisors[first + k] + step
       (per_bin[k], per_share[k]) = lane.reciprocals(F64(divisors[k]), F64(mixed[k]))
     }
 
-    for k in 0..band.lanes {
+    for k in 0..lanes {
       @wave.weights[first + k] =
         lane.reweigh(passed.weights[first + k], own[k], mixed[k], per_share[k])
     }
 
-    for k in 0..band.lanes {
+    for k in 0..lanes {
       @wave.own[first + k] =
         u32(lane.estimate(F64(@spikes[first + k]), F64(divisors[k]), per_bin[k]))
     }
 
-    for k in 0..band.lanes {
+    for k in 0..lanes {
       @wave.remainders[first + k] = remainder(@spikes[first + k], divisors[k], @wave.own[first + k])
     }
   }
@@ -274,31 +300,36 @@ pub simd fn Spine.learn(edit self) {
   (silent_bins, trail_mask) = (i32(@silent_bins), @trail_mask())
 
   // Equal shares leave the other levels' weights as they are.
-  var own = [u32(1); node_slots], mixed = [u32(1); node_slots]
+  var own = [u64(1); node_slots], mixed = [u64(1); node_slots]
   for level in 0..min(silent_bins + 1, @depth) {
     passed = @trail[(silent_bins - level) & trail_mask]
     (@weights[level], own[level], mixed[level]) =
       (passed.weights[level], passed.own[level], passed.mixed[level])
   }
 
-  for first in 0..=min(silent_bins, @depth) by band.lanes {
-    var bins = [i32(0); band.lanes], per_bin = [0.0; band.lanes], per_share = [0.0; band.lanes]
-    for k in 0..band.lanes { bins[k] = max(silent_bins + 1 - i32(first + k), 0) }
-    for k in 0..band.lanes { @divisors[first + k] += bins[k] }
-    for k in 0..band.lanes { @spikes[first + k] += min(bins[k], 1) }
-    for k in 0..band.lanes {
-      (per_bin[k], per_share[k]) =
-        lane.reciprocals(F64(@divisors[first + k]), F64(mixed[first + k]))
+  for first in 0..=min(silent_bins, @depth) by lanes {
+    var divisors = [i32(0); lanes], spikes = [i32(0); lanes], shares = [u64(0); lanes]
+    var per_bin = [0.0; lanes], per_share = [0.0; lanes]
+    for k in 0..lanes {
+      bins = max(silent_bins + 1 - i32(first + k), 0)
+      divisors[k] = @divisors[first + k] + bins
+      spikes[k] = @spikes[first + k] + min(bins, 1)
     }
 
-    for k in 0..band.lanes {
+    for k in 0..lanes { @divisors[first + k] = divisors[k] }
+    for k in 0..lanes { @spikes[first + k] = spikes[k] }
+    for k in 0..lanes { shares[k] = mixed[first + k] }
+    for k in 0..lanes {
+      (per_bin[k], per_share[k]) = lane.reciprocals(F64(divisors[k]), F64(shares[k]))
+    }
+
+    for k in 0..lanes {
       @weights[first + k] =
-        lane.reweigh(@weights[first + k], own[first + k], mixed[first + k], per_share[k])
+        lane.reweigh(@weights[first + k], own[first + k], shares[k], per_share[k])
     }
 
-    for k in 0..band.lanes {
-      @own[first + k] =
-        u32(lane.estimate(F64(@spikes[first + k]), F64(@divisors[first + k]), per_bin[k]))
+    for k in 0..lanes {
+      @own[first + k] = u32(lane.estimate(F64(spikes[k]), F64(divisors[k]), per_bin[k]))
     }
   }
 

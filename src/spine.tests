@@ -11,12 +11,13 @@ fn expect_plain_predictions(depth: Depth, first_bins: i32, runs: [Run]) {
   for run in runs {
     var rng = random.new(run.seed), predicted = List<Int>()
     from_bands = List.filled_by(max_levels, _ => 1 + (rng.below(one - 1) >> rng.below(16)))
-    spine.start(Int(run.silent_bins) + 1 + run.spare, index => {
-      var predictions = [u32(0); band.lanes]
-      for k in 0..band.lanes { predictions[k] = u32(from_bands[band.lanes * index + k]) }
-      predictions
-    })
+    for index in 0..max_levels / lanes {
+      var predictions = [u32(0); lanes]
+      for k in 0..lanes { predictions[k] = u32(from_bands[lanes * index + k]) }
+      spine.enter(index, predictions)
+    }
 
+    spine.start(Int(run.silent_bins) + 1 + run.spare)
     expect spine.advance(spine.horizon, spike => {
       predicted.push(spike)
       predicted.size > run.silent_bins
@@ -50,5 +51,5 @@ test "and so it does at each vector's edge, with young nodes and with very old o
     Run { silent_bins: u8(silent_bins), spare: u8(silent_bins % 3), seed: u8(silent_bins) }
   })
 
-  expect_plain_predictions(each(1, 15, 16, 17, 32, 33, 48, 64), each(1, 900, 1_000_000_000), runs)
+  expect_plain_predictions(each(1, 15, 16, 17, 32, 33, 48, 64), each(1, 1900, 1_000_000_000), runs)
 }
