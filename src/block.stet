@@ -79,7 +79,7 @@ pub fn decode(edit predictor: Predictor, bins: BinCount, block: Block) -> List<O
 }
 
 fn checksum(spikes: [Offset]) -> u32 {
-  var sum = u32(0)
-  for offset in spikes { sum = crc.crc32(sum, offset.le_bytes()) }
-  sum
+  var bytes = List<u8>()
+  bytes.put_le32s(spikes, offset => offset)
+  crc.crc32(0, bytes)
 }

@@ -53,13 +53,11 @@ fn simulate_cells(output: Path, options: Simulate) {
 
 fn compress(input: Path, output: Path, depth: Depth) {
   if io.is_same_file(input, output) { fail OutputIsInput {} }
-  var lines = io.reader(input), summaries = List<archive.Summary>()
+  var reader: io.Reader? = io.reader(input), summaries = List<archive.Summary>()
   io.save_with(output, write => {
     var compressor = archive.Compressor(depth)
-    while lines.read_line(train_text.max_line_size) is some(line) {
-      compressor.add_line(line, write)
-    }
-
+    lines = reader.take() else panic("a file is filled only once")
+    lines.each_line(train_text.max_line_size, line => compressor.add_line(line, write))
     summaries = compressor.finish(write)
   })
 

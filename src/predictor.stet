@@ -65,5 +65,5 @@ pub fn Predictor.known_runs(
 // Call this only just after a spike.
 fn Predictor.choose_tree(edit self) {
   if @stage is :before_first_spike(_) { @stage = :quick(RunTree(@depth, @capacity, i32(@bins))) }
-  if @stage is :quick(tree) and tree.runs_left() < 1 { @stage = :plain(tree.to_plain()) }
+  if @stage is :quick(tree) and not tree.has_room() { @stage = :plain(tree.to_plain()) }
 }

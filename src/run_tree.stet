@@ -32,11 +32,17 @@ pub fn RunTree.new(depth: Depth, capacity: Capacity, bins: i32) -> RunTree {
   RunTree { depth, capacity, spine: Box.of(Spine(depth, bins)), bands }
 }
 
-// How many more runs are sure to leave the plain tree short of full. Each of its nodes is in the
-// spine or in a lane, and a run adds at most `depth` rows to a band.
-pub fn RunTree.runs_left(self) -> Int {
-  rows = @bands.sum(band => Int(band.row_count()))
-  (@capacity - 2 - (@depth + 1) - band.lanes * rows) / (band.lanes * @depth * @bands.size)
+// Whether any run is sure to leave the plain tree short of full.
+pub fn RunTree.has_room(self) -> Bool { @spare_rows() >= @depth * @bands.size }
+
+// Each of the plain tree's nodes is in the spine or in a lane, and it's full within two nodes of
+// its capacity. A run adds at most `depth` rows to each band that it gets to.
+fn RunTree.spare_rows(self) -> Int {
+  (@capacity - 2 - (@depth + 1)) / band.lanes - @bands.sum(band => Int(band.row_count()))
+}
+
+fn bands_reached(silent_bins: Size, bands: Size) -> Size {
+  min(silent_bins / band.lanes + 1, bands)
 }
 
 // Passes on each bin's probability of a spike, until `observe` says that it had one. Returns how
@@ -68,7 +74,7 @@ pub inline fn RunTree.run(
 
   @spine.learn()
   @older = after_run(@older, observed)
-  for index in 0..min(observed / band.lanes + 1, @bands.size) {
+  for index in 0..bands_reached(observed, @bands.size) {
     @bands[index].learn(observed - band.lanes * index, @older)
   }
 
@@ -76,7 +82,7 @@ pub inline fn RunTree.run(
 }
 
 // Enough work to be worth handing to other cores, and little enough to stay in their caches.
-const max_chunk_runs = 256
+const max_chunk_runs = 1024
 
 data Run { older: u64, silent_bins: Size }
 
@@ -93,12 +99,9 @@ pub fn RunTree.known_runs(
 ) -> Size {
   var done: Size = 0, ready = Chunk {}
   loop {
-    count = min(min(silent_bins.size - done, max_chunk_runs), max(@runs_left(), 0))
-    if count == 0 and ready.runs.is_empty() { return done }
-    runs = silent_bins[done..done + count].map(bins => {
-      Run { older: replace(edit @older, after_run(@older, bins)), silent_bins: bins }
-    })
-
+    runs = @next_runs(silent_bins[done..])
+    if runs.is_empty() and ready.runs.is_empty() { return done }
+    done += runs.size
     edit spine = @spine
     edit bands = @bands[..]
     (_, predictions) = parallel.both_complete(
@@ -106,8 +109,19 @@ pub fn RunTree.known_runs(
       () => predict_runs(edit bands, runs),
     )
     ready = Chunk { runs, predictions }
-    done += count
   }
+}
+
+fn RunTree.next_runs(edit self, silent_bins: [Size]) -> List<Run> {
+  var runs = List<Run>(), spare_rows = @spare_rows()
+  for bins in silent_bins.first_items(max_chunk_runs) {
+    spare_rows -= @depth * bands_reached(bins, @bands.size)
+    if spare_rows < 0 { break }
+    runs.push(Run { older: @older, silent_bins: bins })
+    @older = after_run(@older, bins)
+  }
+
+  runs
 }
 
 fn predict_runs(edit bands: [Band], runs: [Run]) -> List<List<[u32; band.lanes]>> {
@@ -130,7 +144,7 @@ fn Chunk.pass_through(self, edit spine: Spine, observe: nonblocking fn(Probabili
   var used = List.filled(@predictions.size, 0)
   for run in @runs {
     var bins_left = run.silent_bins + 1
-    for index in 0..min(bins_left.ceil_div(band.lanes), used.size) {
+    for index in 0..bands_reached(run.silent_bins, used.size) {
       spine.enter(index, @predictions[index][used[index]])
       used[index] += 1
     }
