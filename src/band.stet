@@ -6,7 +6,7 @@
 // tree, one in each lane. One walk down it predicts eight bins, and no two lanes share a node.
 //
 // As in src/context_tree.stet, nothing is stored below a row that only one history has reached.
-import ./context_tree { Node, Tree }
+import ./context_tree { Tree }
 import ./evidence { Evidence, Weight, count_limit }
 import ./lane { Fraction }
 import ./probability { one }
@@ -213,34 +213,28 @@ fn Band.attach(edit self, parent: u32, level: Reach, history: u64, take row: Row
   index
 }
 
-// Copies into a plain tree the contexts whose latest spike has `age` silent bins after it. Returns
-// the top one, or none if no run has been that long.
+// Copies into a plain tree the contexts whose latest spike has `age` silent bins after it. Silence
+// goes first, so that the usual path through the copy runs straight through memory.
 pub fn Band.copy_lane(
   self,
   age: Reach,
   edit tree: Tree,
+  parent: u32,
   from: u32 = root,
   level: Int = 0,
-) -> Node? {
+) {
   (row, k) = (@rows[from], age % lanes)
-  if row.divisors[k] == 1 { return none }
-  evidence = Evidence.of(
-    u32(row.divisors[k] - 1),
-    u32(row.divisors[k] - row.divisors[k + 1]),
-    row.weights[k],
-  )
-  if level == @reach - k or @children[from] == [no_child; 2] {
-    return context_tree.leaf(evidence, (2 * latest(@first_histories[from], @reach - k) + 1) << age)
-  }
-
-  var children: [Node?; 2] = [none; 2]
-  for side, child in @children[from] {
-    if child != no_child {
-      children[side] = @copy_lane(age, edit tree, child, level + 1)
+  if row.divisors[k] == 1 { return }
+  (bins, spikes) = (u32(row.divisors[k] - 1), u32(row.divisors[k] - row.divisors[k + 1]))
+  history = (2 * latest(@first_histories[from], @reach - k) + 1) << age
+  node = tree.add_child(parent, age + level, Evidence.of(bins, spikes, row.weights[k]), history)
+  for child in @children[from] {
+    if child != no_child and level < @reach - k {
+      @copy_lane(age, edit tree, node, child, level + 1)
     }
   }
 
-  tree.branch(evidence, children)
+  tree.end_node(node)
 }
 
 fn latest(history: u64, bins: Reach) -> u64 { history & ((u64(1) << bins) - 1) }

@@ -15,16 +15,16 @@ pub const max_depth = 64
 pub const max_nodes = 1 << 21
 
 pub type Depth = Int where 0 <= it <= max_depth
-type Level = Int where 0 <= it < max_depth
+pub type Level = Int where 0 <= it < max_depth
 pub type Capacity = Int where 1 <= it <= max_nodes
 
 // The root is nobody's child, so its index can stand for a missing one.
-const root: u32 = 0
+pub const root: u32 = 0
 const no_child = root
 
 // A child's position is the next older bin: 0 for silence, and 1 for a spike. `only_history` means
 // something only while the node has no children.
-pub type Node { evidence: Evidence, children: [u32; 2] = [no_child; 2], only_history: u64 }
+type Node { evidence: Evidence, children: [u32; 2] = [no_child; 2], only_history: u64 }
 
 // One node on the way from the root to the longest stored context, and what it predicted.
 type Visit { node: u32 = root, own: Probability = 1, mixed: Probability = 1 }
@@ -133,27 +133,32 @@ inline fn Tree.learn(edit self, last: Depth, is_spike: Bool) {
   @history = ((@history <<% 1) | u64(is_spike)) & low_bits(@depth)
 }
 
-// `leaf`, `branch` and `set_root` build a tree from the bottom up, as it would have grown by
-// itself.
-pub fn leaf(evidence: Evidence, only_history: u64) -> Node { Node { evidence, only_history } }
-
-// Stores the children, unless only one history has passed through them, and returns their parent.
-pub fn Tree.branch(edit self, evidence: Evidence, children: [Node?; 2]) -> Node {
-  var parent = leaf(evidence, 0)
-  for side in 0..2 {
-    child = children[side] else continue
-    if children[1 - side] is none and child.children == [no_child; 2] { return child }
-    if @nodes.size >= @capacity { panic("a tree is built only if it fits") }
-    parent.children[side] = u32(@nodes.size)
-    @nodes.push(child)
-  }
-
-  parent
+// Starts to rebuild a tree that has been kept in another form. `add_child` and `end_node` do the
+// rest.
+pub fn Tree.resume(depth: Depth, capacity: Capacity, evidence: Evidence, history: u64) -> Tree {
+  var nodes: List<Node> = [Node { evidence, only_history: 0 }]
+  nodes.reserve_exact(capacity - 1)
+  Tree { depth, capacity, nodes, history: history & low_bits(depth) }
 }
 
-pub fn Tree.set_root(edit self, node: Node, history: u64) {
-  @nodes[root] = node
-  @history = history & low_bits(@depth)
+// `history` is any that has passed through the child. Returns the child's index.
+pub fn Tree.add_child(
+  edit self,
+  parent: u32,
+  level: Level,
+  evidence: Evidence,
+  history: u64,
+) -> u32 {
+  if @nodes.size >= @capacity { panic("a tree is rebuilt only if it fits") }
+  @attach(parent, level, Node { evidence, only_history: history })
+}
+
+// Call this once all that's below a node has been added. If that's a single node, only one history
+// has passed through, and the tree wouldn't have stored it.
+pub fn Tree.end_node(edit self, node: u32) {
+  if @nodes.size != Int(node) + 2 { return }
+  @nodes[node] = @nodes[node + 1]
+  @nodes.pop()
 }
 
 fn bin_at(history: u64, level: Level) -> Int { Int((history >> level) & 1) }

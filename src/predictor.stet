@@ -4,18 +4,20 @@ import ./evidence { count_limit }
 import ./probability { Probability }
 import ./run_tree { Forecast, RunTree }
 
-// At a smaller depth, the plain tree is quicker.
+// For a smaller depth or a shorter cell, the plain tree is quicker.
 const min_quick_depth = 2
+const min_quick_bins = 32
 
 // The quick tree takes over at the first spike, and hands back shortly before the tree fills.
 type Stage = before_first_spike(Tree) | quick(RunTree) | plain(Tree)
 
-pub type Predictor { depth: Depth, capacity: Capacity, stage: Stage, bins: Size = 0 }
+// `first_bins` counts those up to and including the first spike.
+pub type Predictor { depth: Depth, capacity: Capacity, stage: Stage, first_bins: Size = 0 }
 
-// `cell_bins` is how many bins it will be given in all. Only the plain tree can halve its counts.
+// `cell_bins` is the most bins that it will be given. Only the plain tree can halve its counts.
 pub fn Predictor.new(depth: Depth, cell_bins: Size, capacity: Capacity = max_nodes) -> Predictor {
   tree = Tree(depth, capacity)
-  can_be_quick = depth >= min_quick_depth and cell_bins < count_limit
+  can_be_quick = depth >= min_quick_depth and min_quick_bins <= cell_bins < count_limit
   Predictor {
     depth,
     capacity,
@@ -44,7 +46,10 @@ pub inline fn Predictor.run(
     :quick(tree) => tree.run(max_bins, forecast, observe)
   }
 
-  @bins += if silent_bins is some(bins) { bins + 1 } else { max_bins }
+  if @stage is :before_first_spike(_) {
+    @first_bins += if silent_bins is some(bins) { bins + 1 } else { max_bins }
+  }
+
   if silent_bins is not none { @choose_tree() }
   silent_bins
 }
@@ -64,6 +69,12 @@ pub fn Predictor.known_runs(
 
 // Call this only just after a spike.
 fn Predictor.choose_tree(edit self) {
-  if @stage is :before_first_spike(_) { @stage = :quick(RunTree(@depth, @capacity, i32(@bins))) }
-  if @stage is :quick(tree) and not tree.has_room() { @stage = :plain(tree.to_plain()) }
+  match @stage {
+    :before_first_spike(plain) => {
+      quick = RunTree(@depth, @capacity, i32(@first_bins))
+      @stage = if quick.has_room() { :quick(quick) } else { :plain(plain) }
+    }
+    :quick(quick) => if not quick.has_room() { @stage = :plain(quick.to_plain()) }
+    :plain(_) => {}
+  }
 }

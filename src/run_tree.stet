@@ -188,12 +188,16 @@ fn after_run(older: u64, silent_bins: Size) -> u64 {
 
 // Call this only between runs.
 pub fn RunTree.to_plain(self) -> Tree {
-  var tree = Tree(@depth, @capacity), top = context_tree.leaf(@spine.evidence(@depth), 0)
-  for level in reverse 0..@depth {
-    after_spike = @bands[level / band.lanes].copy_lane(level, edit tree)
-    top = tree.branch(@spine.evidence(level), [top, after_spike])
-  }
-
-  tree.set_root(top, (@older <<% 1) | 1)
+  var tree = Tree.resume(@depth, @capacity, @spine.evidence(0), (@older <<% 1) | 1)
+  @copy_below(0, edit tree, context_tree.root)
   tree
+}
+
+// Copies all that's below a level of the spine, which is `node` in the plain tree.
+fn RunTree.copy_below(self, level: Int, edit tree: Tree, node: u32) {
+  if level == @depth { return }
+  after_silence = tree.add_child(node, level, @spine.evidence(level + 1), 0)
+  @copy_below(level + 1, edit tree, after_silence)
+  @bands[level / band.lanes].copy_lane(level, edit tree, node)
+  tree.end_node(node)
 }
