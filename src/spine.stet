@@ -200,6 +200,8 @@ simd fn Spine.sweep<n>(edit self, stop: Size, observe: fn(Probability) -> Bool) 
     }
 
     own = next_own
+
+    // Making this a Probability checks that neither outcome is impossible.
     if observe(mixed[0][0]) {
       @silent_bins = step
       return :spike
@@ -308,6 +310,7 @@ pub simd fn Spine.learn(edit self) {
   }
 
   for first in 0..=min(silent_bins, @depth) by lanes {
+    // Without a row of u64s, such as `shares`, this function gets no version for AVX-512.
     var divisors = [i32(0); lanes], spikes = [i32(0); lanes], shares = [u64(0); lanes]
     var per_bin = [0.0; lanes], per_share = [0.0; lanes]
     for k in 0..lanes {

@@ -39,3 +39,23 @@ expect_saving noise -0.1 0.1
 
 # The predictions are part of the format. If this changes, so must the version in src/frames.stet.
 test "$(cksum < packed)" = "2006197155 250134"
+
+# These sums are of files that were written by the plain tree alone, on one core.
+expect_plain_file() {
+  round_trip "$1" "$2"
+  test "$(cksum < packed)" = "$3" || { echo "$1 at depth $2 gave $(cksum < packed)"; exit 1; }
+}
+
+expect_plain_file cells 32 "1832720171 88299"
+(export STET_CORES=1; expect_plain_file cells 64 "143066199 88297")
+
+# A million runs, with room to spare.
+expect_plain_file noise 12 "4177550329 250133"
+
+# One cell, whose bands have a core each.
+"$PROGRAM" simulate -o deep --cells 1 --seconds 7200
+expect_plain_file deep 64 "642935204 197791"
+
+# More than one batch.
+"$PROGRAM" simulate -o many --cells 100 --seconds 300
+expect_plain_file many 21 "2230507387 535906"
