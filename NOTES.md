@@ -4,8 +4,8 @@
 - Does "actual bits per spike" include the file's names and checksums? We count only the bytes that
   the arithmetic coder wrote for the cell, since the rest says nothing about the neuron.
 - Does "capped memory" cover just the tree, or the whole run? We take it to mean the whole run, so
-  no command holds a whole spike train or a whole file in memory. Only the report grows, by a row
-  for each cell.
+  no command holds more than a fixed batch of a spike train or a file in memory. Only the report
+  grows, by a row for each cell. The cap depends on the machine, since each core may hold a tree.
 
 ## Rules that must always hold
 1. Decompressing gives me back every spike in its exact bin, and no spike that wasn't there.
@@ -17,6 +17,7 @@
 7. A command never overwrites its own input, and one that fails leaves my old output as it was.
 
 ## Other rules
+- A recording compresses to the same bytes on every processor, and on any number of cores.
 - Each cell gets a new tree, and the bins before its first count as silent.
 - Blank lines and lines that start with # are skipped. Decompression restores names, lengths and
   spikes, but not comments, spacing or leading zeros.
