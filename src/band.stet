@@ -54,10 +54,9 @@ pub simd fn Band.predict(edit self, older: u64) -> [u32; lanes] {
   @find_path(latest(older, @reach))
 
   // Each mix waits for the one before, so the estimates are started a pair of levels ahead.
-  has_few_runs = @rows[root].divisors[0] <= lane.max_few_spikes
-  var mixed: Fractions = [1; lanes], level = @last, own = @estimates(@last, has_few_runs)
+  var mixed: Fractions = [1; lanes], level = @last, own = @estimates(@last)
   while level >= 2 {
-    ahead = @estimates(level - 2, has_few_runs)
+    ahead = @estimates(level - 2)
     @mix(level, own[0], edit mixed)
     @mix(level - 1, own[1], edit mixed)
     own = ahead
@@ -73,31 +72,34 @@ pub simd fn Band.predict(edit self, older: u64) -> [u32; lanes] {
 }
 
 // Returns the estimates at this level and the one above, which share a division.
-inline fn Band.estimates(self, level: Reach, has_few_runs: Bool) -> [Fractions; 2] {
+inline fn Band.estimates(self, level: Reach) -> [Fractions; 2] {
   lower = @rows[@path[level]]
   upper = @rows[@path[max(level - 1, 0)]]
   var per_bin = [[1.0; lanes]; 2], own: [Fractions; 2] = [[1; lanes]; 2]
   for k in 0..lanes {
-    (per_bin[0][k], per_bin[1][k]) =
-      lane.reciprocals(F64(lower.divisors[k]), F64(upper.divisors[k]))
+    (per_bin[0][k], per_bin[1][k]) = lane.reciprocals(lower.divisors[k], upper.divisors[k])
   }
 
-  if has_few_runs {
+  if lower.has_few_spikes() and upper.has_few_spikes() {
     for k in 0..lanes {
-      own[0][k] = lane.estimate_of_few(lower.spikes(k), per_bin[0][k])
-      own[1][k] = lane.estimate_of_few(upper.spikes(k), per_bin[1][k])
+      own[0][k] = lane.estimate_of_few(lower.spikes(k), lower.divisors[k], per_bin[0][k])
+      own[1][k] = lane.estimate_of_few(upper.spikes(k), upper.divisors[k], per_bin[1][k])
     }
   } else {
     for k in 0..lanes {
-      own[0][k] = lane.estimate(lower.spikes(k), F64(lower.divisors[k]), per_bin[0][k])
-      own[1][k] = lane.estimate(upper.spikes(k), F64(upper.divisors[k]), per_bin[1][k])
+      own[0][k] = lane.estimate(lower.spikes(k), lower.divisors[k], per_bin[0][k])
+      own[1][k] = lane.estimate(upper.spikes(k), upper.divisors[k], per_bin[1][k])
     }
   }
 
   own
 }
 
-inline fn Row.spikes(self, k: Int) -> F64 { F64(@divisors[k]) - F64(@divisors[k + 1]) }
+inline fn Row.spikes(self, k: Int) -> i32 { @divisors[k] -% @divisors[k + 1] }
+
+inline fn Row.has_few_spikes(self) -> Bool {
+  @divisors[0] -% @divisors[lanes] < lane.max_few_spikes
+}
 
 // A lane with nothing deeper predicts by its own estimate, so its weight never moves.
 inline fn Band.mix(edit self, level: Reach, own: Fractions, edit mixed: Fractions) {
@@ -138,7 +140,8 @@ pub simd fn Band.learn(edit self, silent_lanes: Size, next_older: u64) {
     }
 
     for k in 0..lanes {
-      (per_share[0][k], per_share[1][k]) = lane.reciprocals(F64(mixed[0][k]), F64(mixed[1][k]))
+      (per_share[0][k], per_share[1][k]) =
+        lane.reciprocals(Int.wrap(mixed[0][k]), Int.wrap(mixed[1][k]))
     }
 
     for n in 0..2 {

@@ -3,7 +3,12 @@
 // Vectors can't divide integers. So a float guesses each quotient, to far better than a half, and
 // that rounds to the quotient or to one more. The exact remainder tells which. The caller supplies
 // the divisor's reciprocal, since one division can make two of those.
+//
+// A lane that isn't in use may hold anything, so each claim has a condition and not a `require`.
+part proofs/lane
+
 import ./evidence { Weight, min_weight }
+import ./formula { are_counts }
 import ./probability { fraction_bits, one }
 
 // A probability, in a lane that's wide enough for a product.
@@ -13,44 +18,102 @@ pub type Fraction = u64 where it < one
 const rounder = F64(1 << 52)
 const rounder_bits: u64 = 0x4330_0000_0000_0000
 
+// Whether it's one over the divisor, to within three roundings.
+pub spec fn is_reciprocal(reciprocal: F64, divisor: Int) -> Bool {
+  1 <= divisor <= one
+    and 0.0 <= reciprocal <= 2.0
+    and reciprocal.mul_add(F64(divisor), -1.0).abs() <= 3.34e-16
+}
+
+spec fn is_roughly(roughly: F64, number: Int) -> Bool {
+  0 <= number <= 1 << 62
+    and 0.0 <= roughly <= 1e19
+    and (roughly - F64(number)).abs() <= 1e-15 * roughly + 1e-9
+}
+
 // Returns 1/a and 1/b.
-pub inline fn reciprocals(a: F64, b: F64) -> (F64, F64) {
-  both = 1.0 / (a * b)
-  (both * b, both * a)
+pub inline fn reciprocals(a: Int, b: Int) -> (F64, F64) {
+  claim if 1 <= a <= one and 1 <= b <= one {
+    is_reciprocal(result.0, a) and is_reciprocal(result.1, b)
+  }
+
+  both = 1.0 / (F64(a) * F64(b))
+  (both * F64(b), both * F64(a))
 }
 
-// `divisor` is one more than the number of bins, and `reciprocal` is one over it. The remainder is
-// a small whole number, so a fused multiply-add gets it exactly.
-pub inline fn estimate(spikes: F64, divisor: F64, reciprocal: F64) -> Fraction {
-  dividend = spikes.mul_add(F64(one), F64(one / 2))
-  guess = dividend.mul_add(reciprocal, rounder)
-  remainder = (rounder - guess).mul_add(divisor, dividend)
-  (if remainder < 0.0 { guess - 1.0 } else { guess }).bits() % one
+// Returns the quotient plus `rounder_bits`. `roughly` is the dividend as a float.
+inline fn divide(dividend: u64, roughly: F64, divisor: u64, reciprocal: F64) -> u64 {
+  claim if is_roughly(roughly, dividend) and is_reciprocal(reciprocal, divisor) {
+    min(Int(result) - Int(rounder_bits), one) == min(Int(dividend) / Int(divisor), one)
+  }
+
+  guess = roughly.mul_add(reciprocal, rounder).bits()
+  proof if is_roughly(roughly, dividend) and is_reciprocal(reciprocal, divisor) {
+    guess_is_corrected(dividend, roughly, divisor, reciprocal, guess)
+  }
+
+  if times(guess, divisor) > dividend { guess -% 1 } else { guess }
 }
 
-pub const max_few_spikes = 1 << 19
+// `divisor` is one more than the number of bins.
+pub inline fn estimate(spikes: i32, divisor: i32, reciprocal: F64) -> Fraction {
+  claim if are_counts(spikes, divisor) and is_reciprocal(reciprocal, divisor) {
+    result == formula.estimate(spikes, divisor)
+  }
 
-// With fewer spikes than that, the guess needs no correction. Its four roundings are as if the
-// dividend were off by less than a half, and it's put that far from any multiple of the divisor.
-pub inline fn estimate_of_few(spikes: F64, reciprocal: F64) -> Fraction {
-  dividend = spikes.mul_add(F64(one), F64(one / 2) + 0.5)
-  (dividend.mul_add(reciprocal, -0.5) + rounder).bits() % one
+  dividend = u64(u32.wrap(spikes)) * one + one / 2
+  roughly = F64(spikes).mul_add(F64(one), F64(one / 2))
+  proof if are_counts(spikes, divisor) { dividend_is_near(spikes) }
+  divide(dividend, roughly, u64(u32.wrap(divisor)), reciprocal) % one
+}
+
+pub const max_few_spikes = 1 << 17
+
+// With fewer spikes than that, the guess needs no correction. Its roundings are as if the dividend
+// were off by less than a half, and it's put that far from any multiple of the divisor.
+pub inline fn estimate_of_few(spikes: i32, _divisor: i32, reciprocal: F64) -> Fraction {
+  claim if are_counts(spikes, _divisor) and is_reciprocal(reciprocal, _divisor) {
+    if spikes < max_few_spikes { result == formula.estimate(spikes, _divisor) }
+  }
+
+  dividend = F64(spikes).mul_add(F64(one), F64(one / 2) + 0.5)
+  guess = dividend.mul_add(reciprocal, -0.5) + rounder
+  proof if are_counts(spikes, _divisor) and is_reciprocal(reciprocal, _divisor) {
+    if spikes < max_few_spikes { guess_of_few_is_exact(spikes, _divisor, reciprocal) }
+  }
+
+  guess.bits() % one
 }
 
 // The factors are 32 bits wide, since a wider product takes three times as long.
 pub inline fn mix(weight: Weight, own: Fraction, deeper: Fraction) -> Fraction {
+  claim result == formula.mix(weight, own, deeper)
+
   difference = i32(Int(own) - Int(deeper))
   u64(Int(deeper) + ((Int(i32(weight)) * Int(difference)) >> fraction_bits))
 }
 
-// Returns the new weight. A share is the probability that was given to what happened, and
-// `reciprocal` is that of `mixed_share`.
+// Returns the new weight. A share is the probability that was given to what happened.
 pub inline fn reweigh(weight: Weight, own_share: u64, mixed_share: u64, reciprocal: F64) -> Weight {
+  claim if own_share <= one and is_reciprocal(reciprocal, mixed_share) {
+    result == formula.reweigh(weight, own_share, mixed_share)
+  }
+
   dividend = times(u64(weight), own_share) + mixed_share / 2
-  guess = F64(dividend).mul_add(reciprocal, rounder).bits()
-  quotient = if times(guess, mixed_share) > dividend { guess -% 1 } else { guess }
+  proof if own_share <= one and is_reciprocal(reciprocal, mixed_share) {
+    prove dividend == Int(weight) * Int(own_share) + Int(mixed_share) / 2
+    prove dividend <= 1 << 62
+    prove is_roughly(F64(dividend), dividend)
+    unfold formula.posterior(weight, own_share, mixed_share)
+  }
+
+  quotient = divide(dividend, F64(dividend), mixed_share, reciprocal)
   u32.wrap(quotient.clamp(rounder_bits + min_weight, rounder_bits + one - min_weight))
 }
 
 // Multiplies the low halves, which leaves out a guess's `rounder_bits`.
-inline fn times(a: u64, b: u64) -> u64 { (a & 0xffff_ffff) * (b & 0xffff_ffff) }
+inline fn times(a: u64, b: u64) -> u64 {
+  claim result == (Int(a) % (1 << 32)) * (Int(b) % (1 << 32))
+
+  (a & 0xffff_ffff) * (b & 0xffff_ffff)
+}

@@ -278,7 +278,7 @@ simd fn Spine.redo_step(edit self) {
       own[k] = u64(u32(one) -% passed.own[first + k])
       mixed[k] = u64(u32(one) -% passed.mixed[first + k])
       divisors[k] = @divisors[first + k] + step
-      (per_bin[k], per_share[k]) = lane.reciprocals(F64(divisors[k]), F64(mixed[k]))
+      (per_bin[k], per_share[k]) = lane.reciprocals(divisors[k], Int.wrap(mixed[k]))
     }
 
     for k in 0..lanes {
@@ -287,8 +287,7 @@ simd fn Spine.redo_step(edit self) {
     }
 
     for k in 0..lanes {
-      @wave.own[first + k] =
-        u32(lane.estimate(F64(@spikes[first + k]), F64(divisors[k]), per_bin[k]))
+      @wave.own[first + k] = u32(lane.estimate(@spikes[first + k], divisors[k], per_bin[k]))
     }
 
     for k in 0..lanes {
@@ -323,7 +322,7 @@ pub simd fn Spine.learn(edit self) {
     for k in 0..lanes { @spikes[first + k] = spikes[k] }
     for k in 0..lanes { shares[k] = mixed[first + k] }
     for k in 0..lanes {
-      (per_bin[k], per_share[k]) = lane.reciprocals(F64(divisors[k]), F64(shares[k]))
+      (per_bin[k], per_share[k]) = lane.reciprocals(divisors[k], Int.wrap(shares[k]))
     }
 
     for k in 0..lanes {
@@ -332,7 +331,7 @@ pub simd fn Spine.learn(edit self) {
     }
 
     for k in 0..lanes {
-      @own[first + k] = u32(lane.estimate(F64(spikes[k]), F64(divisors[k]), per_bin[k]))
+      @own[first + k] = u32(lane.estimate(spikes[k], divisors[k], per_bin[k]))
     }
   }
 
