@@ -77,7 +77,7 @@ inline fn Band.estimates(self, level: Reach) -> [Fractions; 2] {
   upper = @rows[@path[max(level - 1, 0)]]
   var per_bin = [[1.0; lanes]; 2], own: [Fractions; 2] = [[1; lanes]; 2]
   for k in 0..lanes {
-    (per_bin[0][k], per_bin[1][k]) = lane.reciprocals(lower.divisors[k], upper.divisors[k])
+    (per_bin[0][k], per_bin[1][k]) = lane.per_bins(lower.divisors[k], upper.divisors[k])
   }
 
   if lower.has_few_spikes() and upper.has_few_spikes() {
@@ -140,8 +140,7 @@ pub simd fn Band.learn(edit self, silent_lanes: Size, next_older: u64) {
     }
 
     for k in 0..lanes {
-      (per_share[0][k], per_share[1][k]) =
-        lane.reciprocals(Int.wrap(mixed[0][k]), Int.wrap(mixed[1][k]))
+      (per_share[0][k], per_share[1][k]) = lane.per_shares(mixed[0][k], mixed[1][k])
     }
 
     for n in 0..2 {

@@ -18,11 +18,15 @@ pub type Fraction = u64 where it < one
 const rounder = F64(1 << 52)
 const rounder_bits: u64 = 0x4330_0000_0000_0000
 
-// Whether it's one over the divisor, to within three roundings.
+// Whether one is the other's reciprocal, to within three roundings.
+spec fn inverts(reciprocal: F64, divisor: F64) -> Bool {
+  0.0 <= reciprocal <= 2.0 and reciprocal.mul_add(divisor, -1.0).abs() <= 3.34e-16
+}
+
 pub spec fn is_reciprocal(reciprocal: F64, divisor: Int) -> Bool {
-  1 <= divisor <= one
-    and 0.0 <= reciprocal <= 2.0
-    and reciprocal.mul_add(F64(divisor), -1.0).abs() <= 3.34e-16
+  opaque
+
+  1 <= divisor <= one and inverts(reciprocal, F64(divisor))
 }
 
 spec fn is_roughly(roughly: F64, number: Int) -> Bool {
@@ -32,13 +36,32 @@ spec fn is_roughly(roughly: F64, number: Int) -> Bool {
 }
 
 // Returns 1/a and 1/b.
-pub inline fn reciprocals(a: Int, b: Int) -> (F64, F64) {
+inline fn reciprocals(a: F64, b: F64) -> (F64, F64) {
+  claim if 1.0 <= a <= 3e9 and 1.0 <= b <= 3e9 { inverts(result.0, a) and inverts(result.1, b) }
+
+  both = 1.0 / (a * b)
+  (both * b, both * a)
+}
+
+// These differ only in their lanes' widths, since widening a lane takes time.
+pub inline fn per_bins(a: i32, b: i32) -> (F64, F64) {
+  claim if a >= 1 and b >= 1 { is_reciprocal(result.0, a) and is_reciprocal(result.1, b) }
+
+  reciprocals(F64(a), F64(b))
+}
+
+pub inline fn per_shares(a: u64, b: u64) -> (F64, F64) {
   claim if 1 <= a <= one and 1 <= b <= one {
     is_reciprocal(result.0, a) and is_reciprocal(result.1, b)
   }
 
-  both = 1.0 / (F64(a) * F64(b))
-  (both * F64(b), both * F64(a))
+  reciprocals(F64(a), F64(b))
+}
+
+pub inline fn per_bin_and_share(a: i32, b: u64) -> (F64, F64) {
+  claim if a >= 1 and 1 <= b <= one { is_reciprocal(result.0, a) and is_reciprocal(result.1, b) }
+
+  reciprocals(F64(a), F64(b))
 }
 
 // Returns the quotient plus `rounder_bits`. `roughly` is the dividend as a float.

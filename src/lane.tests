@@ -9,7 +9,7 @@ fn expect_same_as_evidence(bins: Count, spikes: Count, weight: Weight, deeper: P
   expect mix(weight, u64(own), u64(deeper)) == u64(mixed)
   for is_spike in [false, true] {
     (own_share, mixed_share) = if is_spike { (own, mixed) } else { (one - own, one - mixed) }
-    (per_bin, per_share) = reciprocals(bins + 1, mixed_share)
+    (per_bin, per_share) = per_bin_and_share(i32(bins + 1), u64(mixed_share))
     expect estimate(i32(spikes), i32(bins + 1), per_bin) == u64(own)
     if spikes < max_few_spikes {
       expect estimate_of_few(i32(spikes), i32(bins + 1), per_bin) == u64(own)

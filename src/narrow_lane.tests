@@ -15,12 +15,15 @@ test "a mix is exact, and so is a weight's change when its bounds are close" (se
     mixed = Evidence.of(0, 0, weight).mix(own, deeper)
     expect mix(weight, u32(own), u32(deeper)) == mixed
 
-    (near, far) = weight_change(weight, u32(own), u32(mixed))
-    change = u32.wrap((weight * (one - own) + (one - mixed) / 2) / (one - mixed) - weight)
-    agreed += Int(near == far)
-    if near == far { expect rounded(near) == change }
-    if (far - near).abs() <= 1.0 {
-      expect settle_change(weight, u32(own), u32(mixed), near, far) == change
+    (low, high) = change_bounds(weight, u32(own), u32(mixed))
+    exact = (weight * (one - own) + (one - mixed) / 2) / (one - mixed)
+    agreed += Int(low == high)
+    if low == high {
+      expect posterior(weight, u32(own), u32(mixed), low, high) == exact
+    }
+
+    if high - low <= 1.0 {
+      expect settle_posterior(weight, u32(own), u32(mixed), low, high) == exact
     }
   }
 

@@ -147,9 +147,9 @@ simd fn Spine.sweep<n>(edit self, stop: Size, observe: fn(Probability) -> Bool) 
   (depth, horizon, trail_mask) = (@depth, @horizon, @trail_mask())
   (leaf_dividend, leaf_divisor) = (dividend(@spikes[depth]), u32(@divisors[depth]))
   while step < stop and outcome is :silence {
-    var mixed = [[u32(0); width]; n], changes = [[u32(0); width]; n]
+    var mixed = [[u32(0); width]; n], posteriors = [[u32(0); width]; n]
     var next_own = [[u32(0); width]; n]
-    var near = [[F32(0); width]; n], far = [[F32(0); width]; n]
+    var low = [[F32(0); width]; n], high = [[F32(0); width]; n]
     for v in 0..n {
       for k in 0..width {
         mixed[v][k] = narrow_lane.mix(weights[v][k], own[v][k], deeper[v][k])
@@ -158,7 +158,7 @@ simd fn Spine.sweep<n>(edit self, stop: Size, observe: fn(Probability) -> Bool) 
 
     for v in 0..n {
       for k in 0..width {
-        (near[v][k], far[v][k]) = narrow_lane.weight_change(weights[v][k], own[v][k], mixed[v][k])
+        (low[v][k], high[v][k]) = narrow_lane.change_bounds(weights[v][k], own[v][k], mixed[v][k])
       }
     }
 
@@ -177,25 +177,31 @@ simd fn Spine.sweep<n>(edit self, stop: Size, observe: fn(Probability) -> Bool) 
 
     live_levels = min(horizon - step - 1, depth)
     for v in 0..n {
-      for k in 0..width { changes[v][k] = narrow_lane.rounded(near[v][k]) }
+      for k in 0..width {
+        posteriors[v][k] =
+          narrow_lane.posterior(weights[v][k], own[v][k], mixed[v][k], low[v][k], high[v][k])
+      }
     }
 
-    if first_level<n>((v, k) => near[v][k] != far[v][k]) < live_levels {
-      if first_level<n>((v, k) => (far[v][k] - near[v][k]).abs() > 1.0) < live_levels {
-        outcome = :unsure
-      }
+    if first_level<n>((v, k) => low[v][k] != high[v][k]) < live_levels {
+      if first_level<n>((v, k) => high[v][k] - low[v][k] > 1.0) < live_levels { outcome = :unsure }
 
       for v in 0..n {
         for k in 0..width {
-          changes[v][k] =
-            narrow_lane.settle_change(weights[v][k], own[v][k], mixed[v][k], near[v][k], far[v][k])
+          posteriors[v][k] = narrow_lane.settle_posterior(
+            weights[v][k],
+            own[v][k],
+            mixed[v][k],
+            low[v][k],
+            high[v][k],
+          )
         }
       }
     }
 
     for v in 0..n {
       for k in 0..width {
-        weights[v][k] = (weights[v][k] +% changes[v][k]).clamp(min_weight, one - min_weight)
+        weights[v][k] = posteriors[v][k].clamp(min_weight, one - min_weight)
       }
     }
 
@@ -278,7 +284,7 @@ simd fn Spine.redo_step(edit self) {
       own[k] = u64(u32(one) -% passed.own[first + k])
       mixed[k] = u64(u32(one) -% passed.mixed[first + k])
       divisors[k] = @divisors[first + k] + step
-      (per_bin[k], per_share[k]) = lane.reciprocals(divisors[k], Int.wrap(mixed[k]))
+      (per_bin[k], per_share[k]) = lane.per_bin_and_share(divisors[k], mixed[k])
     }
 
     for k in 0..lanes {
@@ -322,7 +328,7 @@ pub simd fn Spine.learn(edit self) {
     for k in 0..lanes { @spikes[first + k] = spikes[k] }
     for k in 0..lanes { shares[k] = mixed[first + k] }
     for k in 0..lanes {
-      (per_bin[k], per_share[k]) = lane.reciprocals(divisors[k], Int.wrap(shares[k]))
+      (per_bin[k], per_share[k]) = lane.per_bin_and_share(divisors[k], shares[k])
     }
 
     for k in 0..lanes {
