@@ -41,6 +41,8 @@ pub spec fn mix(weight: Int, own: Int, deeper: Int) -> Int {
 pub spec fn posterior(weight: Int, own_share: Int, mixed_share: Int) -> Int {
   opaque
 
+  claim if weight >= 0 and own_share == mixed_share and mixed_share > 0 { result == weight }
+
   if mixed_share > 0 { (weight * own_share + mixed_share / 2) / mixed_share } else { 0 }
 }
 

@@ -25,6 +25,16 @@ pub type RunTree {
   bands: List<Band>,
   older: u64 = 0,
 }
+  // Each band that the run may get to has predicted it, so none learns from a stale path.
+  claim have_predicted(@bands, @spine.horizon, @older)
+
+spec fn have_predicted(bands: [Band], bins: Int, older: u64) -> Bool {
+  every index in 0..bands.size {
+    if band.lanes * index < bins {
+      bands[index].has_path(older) and bands[index].has_predicted()
+    }
+  }
+}
 
 // The tree just after a cell's first spike, which was in the last of `bins`.
 pub fn RunTree.new(depth: Depth, capacity: Capacity, bins: i32) -> RunTree {
@@ -60,6 +70,8 @@ pub inline fn RunTree.run(
   var observed = before
   if before == 0 { @start(forecast) }
   loop {
+    invariant have_predicted(@bands, @spine.horizon, @older)
+
     var repeats = observed - @spine.silent_bins
     has_spike = @spine.advance(min(before + max_bins, @spine.horizon), spike => {
       repeats -= 1
@@ -75,6 +87,10 @@ pub inline fn RunTree.run(
   @spine.learn()
   @older = after_run(@older, observed)
   for index in 0..bands_reached(observed, @bands.size) {
+    invariant every later in index..bands_reached(observed, @bands.size) {
+      @bands[later].has_predicted()
+    }
+
     @bands[index].learn(observed - band.lanes * index, @older)
   }
 
@@ -97,8 +113,12 @@ pub fn RunTree.known_runs(
   silent_bins: [Size],
   observe: nonblocking fn(Probability, Bool),
 ) -> Size {
+  require @spine.horizon == 0
+
   var done: Size = 0, ready = Chunk {}
   loop {
+    invariant @spine.horizon == 0
+
     runs = @next_runs(silent_bins[done..])
     if runs.is_empty() and ready.runs.is_empty() { return done }
     done += runs.size
@@ -113,6 +133,8 @@ pub fn RunTree.known_runs(
 }
 
 fn RunTree.next_runs(edit self, silent_bins: [Size]) -> List<Run> {
+  proved require @spine.horizon == 0
+
   var runs = List<Run>(), spare_rows = @spare_rows()
   for bins in silent_bins.first_items(max_chunk_runs) {
     spare_rows -= @depth * bands_reached(bins, @bands.size)
@@ -141,6 +163,8 @@ fn predict_runs(edit bands: [Band], runs: [Run]) -> List<List<[u32; band.lanes]>
 }
 
 fn Chunk.pass_through(self, edit spine: Spine, observe: nonblocking fn(Probability, Bool)) {
+  claim if old spine.horizon == 0 { spine.horizon == 0 }
+
   var used = List.filled(@predictions.size, 0)
   for run in @runs {
     var bins_left = run.silent_bins + 1
@@ -164,6 +188,8 @@ fn Chunk.pass_through(self, edit spine: Spine, observe: nonblocking fn(Probabili
 fn RunTree.start(edit self, forecast: Forecast) {
   var horizon = if forecast is :horizon(bins) { bins } else { no_horizon }, chance = 1.0
   for index in 0..@bands.size {
+    invariant have_predicted(@bands, band.lanes * index, @older)
+
     if band.lanes * index >= horizon { break }
     predictions = @bands[index].predict(@older)
     @spine.enter(index, predictions)

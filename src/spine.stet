@@ -79,6 +79,8 @@ pub inline fn Spine.enter(edit self, band_index: Int, predictions: [u32; lanes])
 // Goes to the first bin after the last spike, ready to predict up to `horizon` bins. A nearer
 // horizon saves work. Each band with a bin before the horizon has to be entered first.
 pub simd fn Spine.start(edit self, horizon: Size) {
+  claim @horizon == horizon and @silent_bins == 0
+
   (@horizon, @silent_bins) = (horizon, 0)
   for first in 0..@live_levels() by width {
     var remainders = [u32(0); width]
@@ -104,6 +106,7 @@ inline fn Spine.live_levels(self) -> Int { min(@horizon - @silent_bins, @depth) 
 // run has `end` silent bins. Returns whether there was a spike.
 pub inline fn Spine.advance(edit self, end: Size, observe: fn(Probability) -> Bool) -> Bool {
   require end <= @horizon
+  claim @horizon == old @horizon and if result { @silent_bins < end }
 
   while @silent_bins < end {
     levels = @live_levels()
@@ -129,6 +132,8 @@ type Outcome = spike | silence | unsure
 // Takes steps with the wave in `n` registers of narrow lanes, and stops after one that it can't be
 // sure of. The slowest chain goes through the weights, so each step starts on those first.
 simd fn Spine.sweep<n>(edit self, stop: Size, observe: fn(Probability) -> Bool) -> Outcome {
+  claim if result is :spike { @silent_bins < stop }
+
   var weights: [[Weight; width]; n] = [[one / 2; width]; n]
   var own = [[u32(0); width]; n], remainders = [[u32(0); width]; n], deeper = [[u32(0); width]; n]
   var divisors = [[u32(0); width]; n], per_bin = [[F32(0); width]; n]
@@ -304,6 +309,8 @@ simd fn Spine.redo_step(edit self) {
 
 // Learns from the run that `advance` has found the end of. The next run needs a `start`.
 pub simd fn Spine.learn(edit self) {
+  claim @horizon == 0 and @silent_bins == 0
+
   (silent_bins, trail_mask) = (i32(@silent_bins), @trail_mask())
 
   // Equal shares leave the other levels' weights as they are.
