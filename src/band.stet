@@ -91,6 +91,15 @@ pub spec fn Band.has_path(self, older: u64) -> Bool {
     and (@last == @reach or (@children[end] == [no_child; 2] and @first_histories[end] == @history))
 }
 
+// The most rows that it can have once it has found this history's path.
+pub spec fn Band.most_rows_with(self, older: u64) -> Int {
+  opaque
+
+  claim @row_count() <= result <= @row_count() + @reach + 1
+
+  @rows.size + if @has_path(older) { 0 } else { @reach + 1 }
+}
+
 spec fn Row.has_estimates(self, own: Fractions) -> Bool {
   every k in 0..lanes {
     own[k] == formula.estimate(@divisors[k] - @divisors[k + 1], @divisors[k]) and own[k] > 0
@@ -144,8 +153,7 @@ pub simd fn Band.predict(edit self, older: u64) -> [u32; lanes] {
   }
 
   // A run adds at most a row for each level, however often it's predicted.
-  claim @row_count()
-    <= (old self).row_count() + if (old self).has_path(older) { 0 } else { @reach + 1 }
+  claim @row_count() == @most_rows_with(older) <= (old self).most_rows_with(older)
 
   @find_path(older)
 

@@ -33,7 +33,7 @@ type Visit { node: u32 = root, own: Probability = 1, mixed: Probability = 1 }
 // space.
 pub type Tree {
   depth: Depth,
-  capacity: Capacity,
+  pub readonly capacity: Capacity,
   nodes: List<Node>,
   history: u64 = 0,
   path: [Visit; max_depth + 1] = [Visit {}; max_depth + 1],

@@ -13,6 +13,11 @@ type Stage = before_first_spike(Tree) | quick(RunTree) | plain(Tree)
 
 // `first_bins` counts those up to and including the first spike.
 pub type Predictor { depth: Depth, capacity: Capacity, stage: Stage, first_bins: Size = 0 }
+  // Whichever tree is in use has this cap, and the quick one is never given a run that may not fit.
+  claim match @stage {
+    :before_first_spike(tree) | :plain(tree) => tree.capacity == @capacity
+    :quick(tree) => tree.capacity == @capacity and tree.can_finish_run()
+  }
 
 // `cell_bins` is the most bins that it will be given. Only the plain tree can halve its counts.
 pub fn Predictor.new(depth: Depth, cell_bins: Size, capacity: Capacity = max_nodes) -> Predictor {
@@ -50,7 +55,7 @@ pub inline fn Predictor.run(
     @first_bins += if silent_bins is some(bins) { bins + 1 } else { max_bins }
   }
 
-  if silent_bins is not none { @choose_tree() }
+  if silent_bins is not none { @stage.choose_tree(@depth, @capacity, @first_bins) }
   silent_bins
 }
 
@@ -63,18 +68,18 @@ pub fn Predictor.known_runs(
   observe: nonblocking fn(Probability, Bool),
 ) -> Size {
   done = if edit @stage is :quick(tree) { tree.known_runs(silent_bins, observe) } else { return 0 }
-  @choose_tree()
+  @stage.choose_tree(@depth, @capacity, @first_bins)
   done
 }
 
 // Call this only just after a spike.
-fn Predictor.choose_tree(edit self) {
-  match @stage {
+fn Stage.choose_tree(edit self, depth: Depth, capacity: Capacity, first_bins: Size) {
+  match self {
     :before_first_spike(plain) => {
-      quick = RunTree(@depth, @capacity, i32(@first_bins))
-      @stage = if quick.has_room() { :quick(quick) } else { :plain(plain) }
+      quick = RunTree.of(depth, capacity, i32(first_bins))
+      self = if take quick is some(tree) { :quick(tree) } else { :plain(plain) }
     }
-    :quick(quick) => if not quick.has_room() { @stage = :plain(quick.to_plain()) }
+    :quick(quick) => if not quick.has_room() { self = :plain(quick.to_plain()) }
     :plain(_) => {}
   }
 }

@@ -4,6 +4,8 @@
 // A context is either all silence, and is in the spine, or has a latest spike, and is in the band
 // for that spike's age. The predictions are exactly those of src/context_tree.stet, for as long as
 // that tree wouldn't have filled up or halved a count.
+part proofs/run_tree
+
 import parallel
 import ./band { Band }
 import ./context_tree { Capacity, Tree }
@@ -20,13 +22,29 @@ pub type Forecast = horizon(Size) | silence_until(F64)
 // `older` has the bins before the last spike, with the latest in its lowest bit.
 pub type RunTree {
   depth: Depth,
-  capacity: Capacity,
+  pub readonly capacity: Capacity,
   spine: Box<Spine>,
   bands: List<Band>,
   older: u64 = 0,
 }
+  // It never has more nodes than its cap, counting every lane of every row.
+  claim band.lanes * row_count(@bands) + @depth + 1 <= @capacity - 2
+  // A run needs a band for each eight levels, and none has a path that's longer than the depth.
+  claim @bands.size == @depth.ceil_div(band.lanes) and are_within(@bands, @depth)
   // Each band that the run may get to has predicted it, so none learns from a stale path.
   claim have_predicted(@bands, @spine.horizon, @older)
+
+spec fn row_count(bands: [Band]) -> Int { bands.sum(band => Int(band.row_count())) }
+
+spec fn most_rows_with(bands: [Band], older: u64) -> Int {
+  claim result >= row_count(bands)
+
+  bands.sum(band => band.most_rows_with(older))
+}
+
+spec fn are_within(bands: [Band], depth: Int) -> Bool {
+  every index in 0..bands.size { bands[index].reach == depth - 1 - band.lanes * index }
+}
 
 spec fn have_predicted(bands: [Band], bins: Int, older: u64) -> Bool {
   every index in 0..bands.size {
@@ -36,19 +54,34 @@ spec fn have_predicted(bands: [Band], bins: Int, older: u64) -> Bool {
   }
 }
 
-// The tree just after a cell's first spike, which was in the last of `bins`.
-pub fn RunTree.new(depth: Depth, capacity: Capacity, bins: i32) -> RunTree {
+// The tree just after a cell's first spike, which was in the last of `bins`. It's none if there
+// would be no room for a run.
+pub fn RunTree.of(depth: Depth, capacity: Capacity, bins: i32) -> RunTree? {
+  claim if result is some(tree) { tree.can_finish_run() and tree.capacity == capacity }
+
   bands = List.filled_by(depth.ceil_div(band.lanes), index => Band(depth - 1 - band.lanes * index))
-  RunTree { depth, capacity, spine: Box.of(Spine(depth, bins)), bands }
+  if spare_rows(depth, capacity, bands) < 0 { return none }
+  tree = RunTree { depth, capacity, spine: Box.of(Spine(depth, bins)), bands }
+  if tree.has_room() { tree } else { none }
+}
+
+// Whether the run that it's in, or else the next, is sure to keep it within its cap.
+pub spec fn RunTree.can_finish_run(self) -> Bool {
+  band.lanes * most_rows_with(@bands, @older) + @depth + 1 <= @capacity - 2
 }
 
 // Whether any run is sure to leave the plain tree short of full.
-pub fn RunTree.has_room(self) -> Bool { @spare_rows() >= @depth * @bands.size }
+pub fn RunTree.has_room(self) -> Bool {
+  claim if result { @can_finish_run() }
+
+  proof run_adds_few_rows(@bands, @older, @depth)
+  spare_rows(@depth, @capacity, @bands) >= @depth * @bands.size
+}
 
 // Each of the plain tree's nodes is in the spine or in a lane, and it's full within two nodes of
 // its capacity. A run adds at most `depth` rows to each band that it gets to.
-fn RunTree.spare_rows(self) -> Int {
-  (@capacity - 2 - (@depth + 1)) / band.lanes - @bands.sum(band => Int(band.row_count()))
+fn spare_rows(depth: Depth, capacity: Capacity, bands: [Band]) -> Int {
+  (capacity - 2 - (depth + 1)).floor_div(band.lanes) - bands.sum(band => Int(band.row_count()))
 }
 
 fn bands_reached(silent_bins: Size, bands: Size) -> Size {
@@ -66,11 +99,23 @@ pub inline fn RunTree.run(
   forecast: Forecast,
   observe: fn(Probability) -> Bool,
 ) -> Size? {
+  require max_bins <= no_horizon - @spine.silent_bins
+  proved require @can_finish_run()
+  claim @capacity == old @capacity and if result is none { @can_finish_run() }
+
+  // However wrong the forecast, a run is started again only once.
+  claim RunTree.start.calls.size
+    <= Int(old @spine.silent_bins == 0)
+      + Int(old @spine.silent_bins == 0 or old @spine.horizon != no_horizon)
+
   before = @spine.silent_bins
   var observed = before
   if before == 0 { @start(forecast) }
   loop {
-    invariant have_predicted(@bands, @spine.horizon, @older)
+    invariant have_predicted(@bands, @spine.horizon, @older) and @can_finish_run()
+    invariant @spine.silent_bins <= min(before + max_bins, @spine.horizon)
+    invariant RunTree.start.calls.size + Int(@spine.horizon != no_horizon)
+      <= Int(before == 0) + Int(before == 0 or old @spine.horizon != no_horizon)
 
     var repeats = observed - @spine.silent_bins
     has_spike = @spine.advance(min(before + max_bins, @spine.horizon), spike => {
@@ -84,9 +129,11 @@ pub inline fn RunTree.run(
     @start(:horizon(no_horizon))
   }
 
+  spec rows = row_count(@bands)
   @spine.learn()
   @older = after_run(@older, observed)
   for index in 0..bands_reached(observed, @bands.size) {
+    invariant row_count(@bands) == rows and are_within(@bands, @depth)
     invariant every later in index..bands_reached(observed, @bands.size) {
       @bands[later].has_predicted()
     }
@@ -114,6 +161,7 @@ pub fn RunTree.known_runs(
   observe: nonblocking fn(Probability, Bool),
 ) -> Size {
   require @spine.horizon == 0
+  claim @capacity == old @capacity
 
   var done: Size = 0, ready = Chunk {}
   loop {
@@ -122,23 +170,34 @@ pub fn RunTree.known_runs(
     runs = @next_runs(silent_bins[done..])
     if runs.is_empty() and ready.runs.is_empty() { return done }
     done += runs.size
+    depth = @depth
     edit spine = @spine
     edit bands = @bands[..]
     (_, predictions) = parallel.both_complete(
       () => ready.pass_through(edit spine, observe),
-      () => predict_runs(edit bands, runs),
+      () => predict_runs(edit bands, runs, depth),
     )
     ready = Chunk { runs, predictions }
   }
 }
 
+// How many times these runs get to one of the first `bands` bands.
+spec fn visit_count(runs: [Run], bands: Int) -> Int {
+  runs.sum(run => min(run.silent_bins / band.lanes + 1, bands))
+}
+
 fn RunTree.next_runs(edit self, silent_bins: [Size]) -> List<Run> {
   proved require @spine.horizon == 0
+  claim @depth * visit_count(result, @bands.size) <= spare_rows(@depth, @capacity, @bands)
 
-  var runs = List<Run>(), spare_rows = @spare_rows()
+  var runs = List<Run>(), rows_left = spare_rows(@depth, @capacity, @bands)
   for bins in silent_bins.first_items(max_chunk_runs) {
-    spare_rows -= @depth * bands_reached(bins, @bands.size)
-    if spare_rows < 0 { break }
+    invariant 0
+      <= rows_left
+      == spare_rows(@depth, @capacity, @bands) - @depth * visit_count(runs, @bands.size)
+
+    rows_left -= @depth * bands_reached(bins, @bands.size)
+    if rows_left < 0 { break }
     runs.push(Run { older: @older, silent_bins: bins })
     @older = after_run(@older, bins)
   }
@@ -146,20 +205,39 @@ fn RunTree.next_runs(edit self, silent_bins: [Size]) -> List<Run> {
   runs
 }
 
-fn predict_runs(edit bands: [Band], runs: [Run]) -> List<List<[u32; band.lanes]>> {
+fn predict_runs(edit bands: [Band], runs: [Run], _depth: Depth) -> List<List<[u32; band.lanes]>> {
+  proved require are_within(bands, _depth)
+  claim are_within(bands, _depth)
+  claim row_count(bands) <= row_count(old bands) + _depth * visit_count(runs, bands.size)
+
   var predictions = List.filled(bands.size, List<[u32; band.lanes]>())
   parallel.each_index(bands.size, index => {
-    edit one_band = bands[index]
+    invariant are_within(bands, _depth)
+    invariant row_count(bands) <= row_count(old bands) + _depth * visit_count(runs, index)
+
     visits = runs.filter(run => run.silent_bins >= band.lanes * index)
-    predictions[index] = List.filled_by(visits.size, at => {
-      predicted = one_band.predict(visits[at].older)
-      next = visits[min(at + 1, visits.size - 1)]
-      one_band.learn(visits[at].silent_bins - band.lanes * index, next.older)
-      predicted
-    })
+    proof one_more_band(runs, index, _depth)
+    prove (bands[index].reach + 1) * visits.size <= _depth * visits.size
+    predictions[index] = predict_visits(edit bands[index], band.lanes * index, visits)
   })
 
   predictions
+}
+
+// `first_bin` is the bin of a run that the band's first lane predicts.
+fn predict_visits(edit one_band: Band, first_bin: Size, visits: [Run]) -> List<[u32; band.lanes]> {
+  claim one_band.reach == old one_band.reach
+  claim one_band.row_count() <= (old one_band).row_count() + (one_band.reach + 1) * visits.size
+
+  List.filled_by(visits.size, at => {
+    invariant one_band.reach == old one_band.reach
+    invariant one_band.row_count() <= (old one_band).row_count() + (one_band.reach + 1) * at
+
+    predicted = one_band.predict(visits[at].older)
+    next = visits[min(at + 1, visits.size - 1)]
+    one_band.learn(visits[at].silent_bins - first_bin, next.older)
+    predicted
+  })
 }
 
 fn Chunk.pass_through(self, edit spine: Spine, observe: nonblocking fn(Probability, Bool)) {
@@ -186,9 +264,16 @@ fn Chunk.pass_through(self, edit spine: Spine, observe: nonblocking fn(Probabili
 
 // Asks only the bands that the run is expected to get to.
 fn RunTree.start(edit self, forecast: Forecast) {
+  proved require @can_finish_run()
+  claim @can_finish_run() and @spine.silent_bins == 0
+  claim if forecast is :horizon(bins) { @spine.horizon == bins }
+  claim Band.predict.calls.size <= old @bands.size
+
   var horizon = if forecast is :horizon(bins) { bins } else { no_horizon }, chance = 1.0
   for index in 0..@bands.size {
-    invariant have_predicted(@bands, band.lanes * index, @older)
+    invariant have_predicted(@bands, band.lanes * index, @older) and are_within(@bands, @depth)
+    invariant most_rows_with(@bands, @older) <= most_rows_with(old @bands, @older)
+    invariant Band.predict.calls.size == index
 
     if band.lanes * index >= horizon { break }
     predictions = @bands[index].predict(@older)

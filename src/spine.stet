@@ -52,6 +52,7 @@ pub type Spine {
   pub readonly horizon: Size = 0,
   pub readonly silent_bins: Size = 0,
 }
+  claim @silent_bins <= @horizon
 
 // The spine just after a cell's first spike. Until then, every level has seen every bin.
 pub fn Spine.new(depth: Depth, bins: i32) -> Spine {
@@ -106,7 +107,8 @@ inline fn Spine.live_levels(self) -> Int { min(@horizon - @silent_bins, @depth) 
 // run has `end` silent bins. Returns whether there was a spike.
 pub inline fn Spine.advance(edit self, end: Size, observe: fn(Probability) -> Bool) -> Bool {
   require end <= @horizon
-  claim @horizon == old @horizon and if result { @silent_bins < end }
+  claim @horizon == old @horizon
+  claim if result { @silent_bins < end } else { @silent_bins == max(end, old @silent_bins) }
 
   while @silent_bins < end {
     levels = @live_levels()
@@ -132,7 +134,12 @@ type Outcome = spike | silence | unsure
 // Takes steps with the wave in `n` registers of narrow lanes, and stops after one that it can't be
 // sure of. The slowest chain goes through the weights, so each step starts on those first.
 simd fn Spine.sweep<n>(edit self, stop: Size, observe: fn(Probability) -> Bool) -> Outcome {
-  claim if result is :spike { @silent_bins < stop }
+  proved require stop <= @horizon
+  claim if result is :spike {
+    @silent_bins < stop
+  } else {
+    @silent_bins <= max(stop, old @silent_bins)
+  }
 
   var weights: [[Weight; width]; n] = [[one / 2; width]; n]
   var own = [[u32(0); width]; n], remainders = [[u32(0); width]; n], deeper = [[u32(0); width]; n]
