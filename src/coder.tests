@@ -1,8 +1,6 @@
 import random
 import ./probability { one }
 
-data Bin { spike: Probability, is_spike: Bool }
-
 fn encode(bins: [Bin]) -> List<u8> {
   var encoder = Encoder()
   for bin in bins { encoder.put(bin.spike, bin.is_spike) }
@@ -44,7 +42,9 @@ test "both outcomes come back from an interval of just two codes" {
   while interval.high - interval.low > 1 {
     spike = if interval.split(one / 3) == middle - 1 { 2 * one / 3 } else { one / 3 }
     split = interval.split(spike)
-    interval.narrow(split, split < middle, _ => panic("no byte can settle"))
+    side = interval.side(split, split < middle)
+    expect not side.is_settled()
+    interval = Interval { low: side.low, high: side.high }
     bins.push(Bin { spike, is_spike: split < middle })
   }
 

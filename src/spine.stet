@@ -111,6 +111,8 @@ pub inline fn Spine.advance(edit self, end: Size, observe: fn(Probability) -> Bo
   claim if result { @silent_bins < end } else { @silent_bins == max(end, old @silent_bins) }
 
   while @silent_bins < end {
+    invariant @silent_bins == old @silent_bins or (old @silent_bins < end and @silent_bins <= end)
+
     levels = @live_levels()
     vectors = levels.ceil_div(width)
     is_young = @divisors[levels - 1] + @silent_bins < narrow_lane.min_divisor
