@@ -60,12 +60,12 @@ pub inline fn Predictor.run(
 }
 
 // Takes as many of these runs as it can on several cores, and returns how many that was. The rest
-// need `run`. `observe` is given each bin's probability of a spike, and whether it had one. Call
-// this only just after a spike.
+// need `run`. `observe` is given each bin's probability of a spike. Call this only just after a
+// spike.
 pub fn Predictor.known_runs(
   edit self,
   silent_bins: [Size],
-  observe: nonblocking fn(Probability, Bool),
+  observe: nonblocking fn(Probability),
 ) -> Size {
   done = if edit @stage is :quick(tree) { tree.known_runs(silent_bins, observe) } else { return 0 }
   @stage.choose_tree(@depth, @capacity, @first_bins)

@@ -158,7 +158,7 @@ type Chunk { runs: List<Run> = [], predictions: List<List<[u32; band.lanes]>> = 
 pub fn RunTree.known_runs(
   edit self,
   silent_bins: [Size],
-  observe: nonblocking fn(Probability, Bool),
+  observe: nonblocking fn(Probability),
 ) -> Size {
   require @spine.horizon == 0
   claim @capacity == old @capacity
@@ -240,7 +240,7 @@ fn predict_visits(edit one_band: Band, first_bin: Size, visits: [Run]) -> List<[
   })
 }
 
-fn Chunk.pass_through(self, edit spine: Spine, observe: nonblocking fn(Probability, Bool)) {
+fn Chunk.pass_through(self, edit spine: Spine, observe: nonblocking fn(Probability)) {
   claim if old spine.horizon == 0 { spine.horizon == 0 }
 
   var used = List.filled(@predictions.size, 0)
@@ -254,7 +254,7 @@ fn Chunk.pass_through(self, edit spine: Spine, observe: nonblocking fn(Probabili
     spine.start(bins_left)
     _ = spine.advance(spine.horizon, spike => {
       bins_left -= 1
-      observe(spike, bins_left == 0)
+      observe(spike)
       bins_left == 0
     })
 
