@@ -192,12 +192,8 @@ pub fn Decompressor.new(batch_frames: Size = default_batch_frames) -> Decompress
 // Takes the next piece of the file, and passes on the text of any batch that it completes. That
 // text is only known to be the whole recording once `finish` has succeeded.
 pub fn Decompressor.feed<E>(edit self, piece: [u8], write: fn([u8]) fails E) {
-  payloads = @file.feed(piece) catch refusal {
-    @decode_batch()
-    fail refusal
-  }
-
-  for payload in take payloads {
+  @file.feed(piece)
+  while take @next_payload() is some(payload) {
     // A code that takes more room than a block's spikes counts as several, to keep memory capped.
     @frames_in_batch += (8 * payload.size).ceil_div(block.max_bins)
     @add_frame(payload)
@@ -210,6 +206,13 @@ pub fn Decompressor.finish<E>(take self, write: fn([u8]) fails E) {
   @write_batch(write)
   @file.finish()
   if not @batch.is_empty() { fail Malformed.missing_blocks }
+}
+
+fn Decompressor.next_payload(edit self) -> List<u8>? {
+  @file.next_payload() catch refusal {
+    @decode_batch()
+    fail refusal
+  }
 }
 
 fn Decompressor.add_frame(edit self, take payload: List<u8>) {

@@ -12,7 +12,11 @@ fn write(payloads: [Payload]) -> List<u8> {
 
 fn read_all(file: [u8], piece_size: Int) -> List<List<u8>> {
   var reader = Reader(), payloads = List<List<u8>>()
-  for piece in file.chunks(piece_size) { payloads.append(reader.feed(piece)) }
+  for piece in file.chunks(piece_size) {
+    reader.feed(piece)
+    while reader.next_payload() is some(payload) { payloads.push(payload) }
+  }
+
   reader.finish()
   payloads
 }
