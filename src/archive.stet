@@ -180,20 +180,26 @@ fn Unpacking.write_text<E>(edit self, write: fn([u8]) fails E) {
 
 pub type Decompressor {
   batch_frames: Size,
-  file: frames.Reader = frames.Reader(),
+  pub readonly file: frames.Reader = frames.Reader(),
   batch: List<Unpacking> = [],
   frames_in_batch: Size = 0,
 }
 
 pub fn Decompressor.new(batch_frames: Size = default_batch_frames) -> Decompressor {
+  claim result.file.fed.is_empty() and result.file.is_waiting()
+
   Decompressor { batch_frames }
 }
 
 // Takes the next piece of the file, and passes on the text of any batch that it completes. That
 // text is only known to be the whole recording once `finish` has succeeded.
 pub fn Decompressor.feed<E>(edit self, piece: [u8], write: fn([u8]) fails E) {
+  claim @file.fed == old @file.fed + piece and if succeeds { @file.is_waiting() }
+
   @file.feed(piece)
   while take @next_payload() is some(payload) {
+    invariant @file.fed == old @file.fed + piece
+
     // A code that takes more room than a block's spikes counts as several, to keep memory capped.
     @frames_in_batch += (8 * payload.size).ceil_div(block.max_bins)
     @add_frame(payload)
@@ -203,6 +209,8 @@ pub fn Decompressor.feed<E>(edit self, piece: [u8], write: fn([u8]) fails E) {
 
 // Passes on the rest of the text.
 pub fn Decompressor.finish<E>(take self, write: fn([u8]) fails E) {
+  claim if succeeds { frames.payloads_in(@file.fed) is not none }
+
   @write_batch(write)
   @file.finish()
   if not @batch.is_empty() { fail Malformed.missing_blocks }

@@ -40,6 +40,9 @@ Decompress is cli.Cli { out as "-o --out FILE" }
 
 data OutputIsInput {}
 
+// A file is only ever changed by a save, which happens whole or not at all.
+claim never uses files except [files.read, io.save_with]
+
 fn simulate_cells(output: Path, options: Simulate) {
   io.save_with(output, write => {
     var text = ""
@@ -52,6 +55,8 @@ fn simulate_cells(output: Path, options: Simulate) {
 }
 
 fn compress(input: Path, output: Path, depth: Depth) {
+  claim before io.save_with(saved, _, _) { io.is_same_file(input, saved) returned false }
+
   if io.is_same_file(input, output) { fail OutputIsInput {} }
   var reader: io.Reader? = io.reader(input), summaries = List<archive.Summary>()
   io.save_with(output, write => {
@@ -66,13 +71,38 @@ fn compress(input: Path, output: Path, depth: Depth) {
 
 // The output only appears if the whole input is accepted, since a failure abandons the save.
 fn decompress(input: Path, output: Path) {
+  claim before io.save_with(saved, _, _) { io.is_same_file(input, saved) returned false }
+  claim if succeeds {
+    any restore(reader, _) returned _ { reader.name == input.display() }
+  }
+
   if io.is_same_file(input, output) { fail OutputIsInput {} }
   var pieces = io.reader(input)
-  io.save_with(output, write => {
-    var decompressor = archive.Decompressor()
-    while pieces.next() is some(piece) { decompressor.feed(piece, write) }
-    decompressor.finish(write)
-  })
+  io.save_with(output, write => restore(edit pieces, write))
+}
+
+fn restore(edit input: io.Reader, write: fn([u8]) fails io.Error) {
+  proved require input.position() == 0 and input.end == system.no_limit
+
+  // It succeeds only if the whole file is a good one, to its last byte.
+  claim every contents: List<u8> {
+    if succeeds and io.holds(old input.name, contents) { frames.payloads_in(contents) is not none }
+  }
+
+  var decompressor = archive.Decompressor()
+  while input.fill(1) > 0 {
+    invariant input.name == old input.name and input.end == system.no_limit
+    invariant every contents: List<u8> {
+      if io.holds(old input.name, contents) {
+        input.position() <= contents.size and decompressor.file.fed == contents[..input.position()]
+      }
+    }
+
+    decompressor.feed(input.buffered(), write)
+    input.skip(input.buffered().size)
+  }
+
+  decompressor.finish(write)
 }
 
 fn run(command: Command) {
