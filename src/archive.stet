@@ -18,6 +18,15 @@ import ./train_text { Cell, Line }
 // A batch keeps a bit for each bin, so its spikes take 8 MiB at most, however many there are.
 const default_batch_frames = 256
 
+pub type BatchFrames = Size where it >= 1
+
+// A set takes a bit for each number up to its largest.
+spec fn fits_block(spikes: BitSet) -> Bool {
+  every offset: Size {
+    if spikes.has(offset) { offset < block.max_bins }
+  }
+}
+
 // What a cell's train held, and what it took to code.
 pub data Summary { cell: Cell, spikes: Size = 0, code_bytes: Size = 0, filled_tree: Bool = false }
 
@@ -35,14 +44,21 @@ fn Train.block_bins(self, start: Size) -> BinCount { min(@cell.bins - start, blo
 
 // Frees the tree after the last block, so that a core only has one at a time.
 fn Train.end_block(edit self) {
+  claim if @coded >= @cell.bins { identical(@predictor, Predictor(0, 0)) }
+
   @coded += @block_bins(@coded)
   if @coded >= @cell.bins { @predictor = Predictor(0, 0) }
 }
 
 // One cell's part of a batch: the spikes of the blocks to be coded, and the payloads to be written.
 type Packing { train: Train, summary: Summary, blocks: List<BitSet> = [], payloads: List<List<u8>> }
+  claim every spikes in @blocks { fits_block(spikes) }
+
+spec fn Packing.frames(self) -> Int { @blocks.size + @payloads.size }
 
 fn Packing.code(edit self) {
+  claim @frames() == (old self).frames()
+
   for spikes in take @blocks.take() {
     offsets: List<Offset> = spikes.iter().map(offset => u32(offset))
     coded = block.encode(edit @train.predictor, @train.block_bins(@train.coded), offsets)
@@ -57,7 +73,7 @@ fn Packing.code(edit self) {
 // `spikes` are those of the block that's being collected, which belongs to the batch's last cell.
 pub type Compressor {
   depth: Depth,
-  batch_frames: Size,
+  batch_frames: BatchFrames,
   parser: train_text.Parser = train_text.Parser(),
   file: frames.Writer = frames.Writer(),
   spikes: BitSet = BitSet(),
@@ -65,8 +81,16 @@ pub type Compressor {
   frames_in_batch: Size = 0,
   summaries: List<Summary> = [],
 }
+  // However long the recording, it holds one batch of frames, and one block that's being collected.
+  claim @batch.sum(part => part.frames()) <= @frames_in_batch <= @batch_frames
+  claim fits_block(@spikes)
+  // Only the last cell is carried from one batch to the next.
+  claim @batch.size <= @frames_in_batch + 1
 
-pub fn Compressor.new(depth: Depth, batch_frames: Size = default_batch_frames) -> Compressor {
+pub fn Compressor.new(
+  depth: Depth,
+  batch_frames: BatchFrames = default_batch_frames,
+) -> Compressor {
   Compressor { depth, batch_frames }
 }
 
@@ -76,6 +100,7 @@ pub fn Compressor.add_line<E>(edit self, text: [u8], write: fn([u8]) fails E) {
   match line {
     :cell(cell) => {
       @close_cell(write)
+      @make_room(write)
       header = concat([[u8(@depth)], u64(cell.bins).le_bytes(), cell.name])
       @batch.push(Packing {
         train: Train(cell, @depth),
@@ -83,7 +108,7 @@ pub fn Compressor.add_line<E>(edit self, text: [u8], write: fn([u8]) fails E) {
         payloads: [header],
       })
 
-      @count_frame(write)
+      @frames_in_batch += 1
     }
     :spike(bin) => {
       while bin - @block_start() >= block.max_bins { @close_block(write) }
@@ -109,28 +134,39 @@ fn Compressor.close_cell<E>(edit self, write: fn([u8]) fails E) {
 }
 
 fn Compressor.close_block<E>(edit self, write: fn([u8]) fails E) {
+  claim if succeeds { @frames_in_batch > 0 }
+
+  @make_room(write)
   edit open = @batch[@batch.size - 1]
   open.blocks.push(replace(edit @spikes, BitSet()))
   open.train.collected += open.train.block_bins(open.train.collected)
-  @count_frame(write)
+  @frames_in_batch += 1
 }
 
-fn Compressor.count_frame<E>(edit self, write: fn([u8]) fails E) {
-  @frames_in_batch += 1
+fn Compressor.make_room<E>(edit self, write: fn([u8]) fails E) {
+  claim if succeeds { @frames_in_batch < @batch_frames }
+
   if @frames_in_batch >= @batch_frames { @write_batch(write) }
 }
 
 // A cell with more blocks to come stays for the next batch.
 fn Compressor.write_batch<E>(edit self, write: fn([u8]) fails E) {
-  @batch.parallel_each((_, edit part) => part.code())
-  for edit part in @batch {
-    for payload in part.payloads.take() { @file.put(payload) }
-    write(@file.take_output())
-    if part.train.is_collected() { @summaries.push(part.summary) }
-  }
+  claim @frames_in_batch == 0
 
-  @batch.retain(part => not part.train.is_collected())
+  var batch = @batch.take()
   @frames_in_batch = 0
+  batch.parallel_each((_, edit part) => part.code())
+  for part in take batch {
+    invariant @batch.size <= 1 and @batch.sum(open => open.frames()) == 0
+
+    for payload in part.payloads { @file.put(payload) }
+    write(@file.take_output())
+    if part.train.is_collected() {
+      @summaries.push(part.summary)
+    } else {
+      @batch = [Packing { train: take part.train, summary: part.summary, payloads: [] }]
+    }
+  }
 }
 
 // The frames are intact, but the compressor can't have written what's in them.
@@ -148,8 +184,24 @@ type Unpacking {
   payloads: List<List<u8>> = [],
   blocks: List<(Size, BitSet)> = [],
 }
+  claim every decoded in @blocks { fits_block(decoded.1) }
+
+// A code that takes more room than a block's spikes counts as several, to keep memory capped.
+fn frames_for(payload_size: Size) -> Int {
+  claim 8 * payload_size <= result * block.max_bins
+
+  1 + (8 * payload_size).ceil_div(block.max_bins)
+}
+
+spec fn Unpacking.frames(self) -> Int {
+  claim result >= 0
+
+  @blocks.size + @payloads.sum(payload => frames_for(payload.size))
+}
 
 fn Unpacking.decode(edit self) {
+  claim @payloads.is_empty() and @blocks.size <= old @blocks.size + old @payloads.size
+
   for payload in take @payloads.take() {
     spikes_checksum = payload.le32(0) else fail Malformed.wrong_spikes
     coded = Block { spikes_checksum, code: payload[4..] }
@@ -166,12 +218,11 @@ fn Unpacking.decode(edit self) {
   }
 }
 
-fn Unpacking.write_text<E>(edit self, write: fn([u8]) fails E) {
+fn Unpacking.write_text<E>(self, write: fn([u8]) fails E) {
   var text = ""
   if not @is_named { Line.cell(@train.cell).add_to(edit text) }
-  @is_named = true
   write(text)
-  for (start, spikes) in @blocks.take() {
+  for (start, spikes) in @blocks {
     text.clear()
     for offset in spikes.iter() { Line.spike(start + offset).add_to(edit text) }
     write(text)
@@ -179,13 +230,18 @@ fn Unpacking.write_text<E>(edit self, write: fn([u8]) fails E) {
 }
 
 pub type Decompressor {
-  batch_frames: Size,
+  batch_frames: BatchFrames,
   pub readonly file: frames.Reader = frames.Reader(),
   batch: List<Unpacking> = [],
   frames_in_batch: Size = 0,
 }
+  // Whatever is in the file, it holds one batch of frames, and at most one large frame more.
+  claim @batch.sum(part => part.frames()) <= @frames_in_batch
+  claim @frames_in_batch < @batch_frames + frames_for(frames.max_payload_size)
+  // Only the last cell is carried from one batch to the next.
+  claim @batch.size <= @frames_in_batch + 1
 
-pub fn Decompressor.new(batch_frames: Size = default_batch_frames) -> Decompressor {
+pub fn Decompressor.new(batch_frames: BatchFrames = default_batch_frames) -> Decompressor {
   claim result.file.fed.is_empty() and result.file.is_waiting()
 
   Decompressor { batch_frames }
@@ -200,10 +256,8 @@ pub fn Decompressor.feed<E>(edit self, piece: [u8], write: fn([u8]) fails E) {
   while take @next_payload() is some(payload) {
     invariant @file.fed == old @file.fed + piece
 
-    // A code that takes more room than a block's spikes counts as several, to keep memory capped.
-    @frames_in_batch += (8 * payload.size).ceil_div(block.max_bins)
-    @add_frame(payload)
     if @frames_in_batch >= @batch_frames { @write_batch(write) }
+    @add_frame(payload)
   }
 }
 
@@ -224,6 +278,10 @@ fn Decompressor.next_payload(edit self) -> List<u8>? {
 }
 
 fn Decompressor.add_frame(edit self, take payload: List<u8>) {
+  proved require @frames_in_batch < @batch_frames and payload.size <= frames.max_payload_size
+  claim identical(@file, old @file)
+
+  @frames_in_batch += frames_for(payload.size)
   if edit @batch.last() is some(open) and not open.train.is_collected() {
     open.payloads.push(payload)
     open.train.collected += open.train.block_bins(open.train.collected)
@@ -236,13 +294,23 @@ fn Decompressor.add_frame(edit self, take payload: List<u8>) {
 }
 
 // This also comes before any other refusal, so that the earlier fault is the one that's reported.
-fn Decompressor.decode_batch(edit self) { @batch.parallel_each((_, edit part) => part.decode()) }
+fn Decompressor.decode_batch(edit self) -> ignorable List<Unpacking> {
+  claim @batch.is_empty() and @frames_in_batch == 0
+
+  var batch = @batch.take()
+  @frames_in_batch = 0
+  batch.parallel_each((_, edit part) => part.decode())
+  batch
+}
 
 fn Decompressor.write_batch<E>(edit self, write: fn([u8]) fails E) {
-  @decode_batch()
-  for edit part in @batch { part.write_text(write) }
-  @batch.retain(part => not part.train.is_collected())
-  @frames_in_batch = 0
+  claim @frames_in_batch == 0
+
+  var batch = @decode_batch()
+  for part in batch { part.write_text(write) }
+  if take batch.pop() is some(open) and not open.train.is_collected() {
+    @batch = [Unpacking { train: take open.train, is_named: true }]
+  }
 }
 
 fn parse_header(payload: [u8]) -> (Depth, Cell)? {

@@ -1,7 +1,7 @@
 fn compress(
   text: Str,
   depth: Depth,
-  batch_frames: Size = default_batch_frames,
+  batch_frames: BatchFrames = default_batch_frames,
 ) -> (List<u8>, List<Summary>) {
   var compressor = Compressor(depth, batch_frames), file = List<u8>()
   for line in text.split('\n') { compressor.add_line(line, bytes => file.extend(bytes)) }
@@ -9,7 +9,7 @@ fn compress(
   (file, summaries)
 }
 
-fn decompress(file: [u8], batch_frames: Size = default_batch_frames) -> Text {
+fn decompress(file: [u8], batch_frames: BatchFrames = default_batch_frames) -> Text {
   var decompressor = Decompressor(batch_frames), text = List<u8>()
   for piece in file.chunks(16) { decompressor.feed(piece, bytes => text.extend(bytes)) }
   decompressor.finish(bytes => text.extend(bytes))
