@@ -134,7 +134,7 @@ pub inline fn Spine.advance(edit self, end: Size, observe: fn(Probability) -> Bo
 type Outcome = spike | silence | unsure
 
 // Takes steps with the wave in `n` registers of narrow lanes, and stops after one that it can't be
-// sure of. The slowest chain goes through the weights, so each step starts on those first.
+// sure of.
 simd fn Spine.sweep<n>(edit self, stop: Size, observe: fn(Probability) -> Bool) -> Outcome {
   proved require stop <= @horizon
   claim if result is :spike {
@@ -143,103 +143,159 @@ simd fn Spine.sweep<n>(edit self, stop: Size, observe: fn(Probability) -> Bool) 
     @silent_bins <= max(stop, old @silent_bins)
   }
 
-  var weights: [[Weight; width]; n] = [[one / 2; width]; n]
-  var own = [[u32(0); width]; n], remainders = [[u32(0); width]; n], deeper = [[u32(0); width]; n]
-  var divisors = [[u32(0); width]; n], per_bin = [[F32(0); width]; n]
-  var step = @silent_bins, outcome = Outcome.silence
-  for v in 0..n {
-    for k in 0..width { weights[v][k] = @wave.weights[width * v + k] }
-    for k in 0..width { own[v][k] = @wave.own[width * v + k] }
-    for k in 0..width { remainders[v][k] = @wave.remainders[width * v + k] }
-    for k in 0..width { deeper[v][k] = @wave.deeper[width * v + k] }
-    for k in 0..width {
-      divisors[v][k] = u32.wrap(@divisors[width * v + k]) +% u32.wrap(step)
-      per_bin[v][k] = narrow_lane.reciprocal(divisors[v][k])
-    }
-  }
-
+  var wave = @load<n>(), step = @silent_bins, outcome = Outcome.silence
   (depth, horizon, trail_mask) = (@depth, @horizon, @trail_mask())
   (leaf_dividend, leaf_divisor) = (dividend(@spikes[depth]), u32(@divisors[depth]))
   while step < stop and outcome is :silence {
-    var mixed = [[u32(0); width]; n], posteriors = [[u32(0); width]; n]
-    var next_own = [[u32(0); width]; n]
-    var low = [[F32(0); width]; n], high = [[F32(0); width]; n]
-    for v in 0..n {
-      for k in 0..width {
-        mixed[v][k] = narrow_lane.mix(weights[v][k], own[v][k], deeper[v][k])
-      }
-    }
-
-    for v in 0..n {
-      for k in 0..width {
-        (low[v][k], high[v][k]) = narrow_lane.change_bounds(weights[v][k], own[v][k], mixed[v][k])
-      }
-    }
-
-    edit passed = @trail[step & trail_mask]
-    for v in 0..n {
-      for k in 0..width { passed.weights[width * v + k] = weights[v][k] }
-      for k in 0..width { passed.own[width * v + k] = own[v][k] }
-      for k in 0..width { passed.mixed[width * v + k] = mixed[v][k] }
-      for k in 0..width {
-        divisors[v][k] +%= 1
-        per_bin[v][k] = narrow_lane.next_reciprocal(per_bin[v][k], divisors[v][k])
-        (next_own[v][k], remainders[v][k]) =
-          narrow_lane.next_estimate(own[v][k], remainders[v][k], divisors[v][k], per_bin[v][k])
-      }
-    }
-
+    leaf = u32(leaf_dividend / u64(leaf_divisor + step))
     live_levels = min(horizon - step - 1, depth)
-    for v in 0..n {
-      for k in 0..width {
-        posteriors[v][k] =
-          narrow_lane.posterior(weights[v][k], own[v][k], mixed[v][k], low[v][k], high[v][k])
-      }
-    }
-
-    if first_level<n>((v, k) => low[v][k] != high[v][k]) < live_levels {
-      if first_level<n>((v, k) => high[v][k] - low[v][k] > 1.0) < live_levels { outcome = :unsure }
-
-      for v in 0..n {
-        for k in 0..width {
-          posteriors[v][k] = narrow_lane.settle_posterior(
-            weights[v][k],
-            own[v][k],
-            mixed[v][k],
-            low[v][k],
-            high[v][k],
-          )
-        }
-      }
-    }
-
-    for v in 0..n {
-      for k in 0..width {
-        weights[v][k] = posteriors[v][k].clamp(min_weight, one - min_weight)
-      }
-    }
-
-    own = next_own
-
-    // Making this a Probability checks that neither outcome is impossible.
-    if observe(mixed[0][0]) {
+    (spike, is_sure) = wave.take_step(edit @trail[step & trail_mask], leaf, depth, live_levels)
+    if observe(spike) {
       @silent_bins = step
       return :spike
     }
 
-    deeper = toward_root<n>(mixed, u32(leaf_dividend / u64(leaf_divisor + step)), depth)
+    if not is_sure { outcome = :unsure }
     step += 1
   }
 
-  for v in 0..n {
-    for k in 0..width { @wave.weights[width * v + k] = weights[v][k] }
-    for k in 0..width { @wave.own[width * v + k] = own[v][k] }
-    for k in 0..width { @wave.remainders[width * v + k] = remainders[v][k] }
-    for k in 0..width { @wave.deeper[width * v + k] = deeper[v][k] }
-  }
-
+  wave.store(edit @wave)
   @silent_bins = step
   outcome
+}
+
+// The wave's first `n` vectors.
+type Registers<n> {
+  weights: [[Weight; width]; n] = [[one / 2; width]; n],
+  own: [[u32; width]; n] = [[0; width]; n],
+  remainders: [[u32; width]; n] = [[0; width]; n],
+  deeper: [[u32; width]; n] = [[0; width]; n],
+  divisors: [[u32; width]; n] = [[0; width]; n],
+  per_bin: [[F32; width]; n] = [[0.0; width]; n],
+}
+
+inline fn Spine.load<n>(self) -> Registers<n> {
+  var wave = Registers<n> {}
+  for v in 0..n {
+    for k in 0..width { wave.weights[v][k] = @wave.weights[width * v + k] }
+    for k in 0..width { wave.own[v][k] = @wave.own[width * v + k] }
+    for k in 0..width { wave.remainders[v][k] = @wave.remainders[width * v + k] }
+    for k in 0..width { wave.deeper[v][k] = @wave.deeper[width * v + k] }
+    for k in 0..width {
+      wave.divisors[v][k] = u32.wrap(@divisors[width * v + k]) +% u32.wrap(@silent_bins)
+      wave.per_bin[v][k] = narrow_lane.reciprocal(wave.divisors[v][k])
+    }
+  }
+
+  wave
+}
+
+inline fn Registers.store(self, edit wave: Wave) {
+  for v in 0..n {
+    for k in 0..width { wave.weights[width * v + k] = @weights[v][k] }
+    for k in 0..width { wave.own[width * v + k] = @own[v][k] }
+    for k in 0..width { wave.remainders[width * v + k] = @remainders[v][k] }
+    for k in 0..width { wave.deeper[width * v + k] = @deeper[v][k] }
+  }
+}
+
+// Returns the root's prediction, and whether it's sure of the levels that will still be live. The
+// slowest chain goes through the weights, so it starts on those first.
+inline fn Registers.take_step(
+  edit self,
+  edit passed: Step,
+  leaf: u32,
+  depth: Depth,
+  live_levels: Int,
+) -> (u32, Bool) {
+  mixed = @mix()
+  (low, high) = @change_bounds(mixed)
+  @record(mixed, edit passed)
+  own = copy @own
+  @count_silence()
+  is_sure = reweigh<n>(edit @weights, own, mixed, low, high, live_levels)
+  @deeper = toward_root<n>(mixed, leaf, depth)
+  (mixed[0][0], is_sure)
+}
+
+inline fn Registers.mix(self) -> [[u32; width]; n] {
+  var mixed = [[u32(0); width]; n]
+  for v in 0..n {
+    for k in 0..width {
+      mixed[v][k] = narrow_lane.mix(@weights[v][k], @own[v][k], @deeper[v][k])
+    }
+  }
+
+  mixed
+}
+
+inline fn Registers.change_bounds(
+  self,
+  mixed: [[u32; width]; n],
+) -> ([[F32; width]; n], [[F32; width]; n]) {
+  var low = [[F32(0); width]; n], high = [[F32(0); width]; n]
+  for v in 0..n {
+    for k in 0..width {
+      (low[v][k], high[v][k]) = narrow_lane.change_bounds(@weights[v][k], @own[v][k], mixed[v][k])
+    }
+  }
+
+  (low, high)
+}
+
+inline fn Registers.record(self, mixed: [[u32; width]; n], edit passed: Step) {
+  for v in 0..n {
+    for k in 0..width { passed.weights[width * v + k] = @weights[v][k] }
+    for k in 0..width { passed.own[width * v + k] = @own[v][k] }
+    for k in 0..width { passed.mixed[width * v + k] = mixed[v][k] }
+  }
+}
+
+inline fn Registers.count_silence(edit self) {
+  for v in 0..n {
+    for k in 0..width {
+      @divisors[v][k] +%= 1
+      @per_bin[v][k] = narrow_lane.next_reciprocal(@per_bin[v][k], @divisors[v][k])
+      (@own[v][k], @remainders[v][k]) =
+        narrow_lane.next_estimate(@own[v][k], @remainders[v][k], @divisors[v][k], @per_bin[v][k])
+    }
+  }
+}
+
+// Returns whether it's sure of the live levels' new weights.
+inline fn reweigh<n>(
+  edit weights: [[Weight; width]; n],
+  own: [[u32; width]; n],
+  mixed: [[u32; width]; n],
+  low: [[F32; width]; n],
+  high: [[F32; width]; n],
+  live_levels: Int,
+) -> Bool {
+  var posteriors = [[u32(0); width]; n], is_sure = true
+  for v in 0..n {
+    for k in 0..width {
+      posteriors[v][k] =
+        narrow_lane.posterior(weights[v][k], own[v][k], mixed[v][k], low[v][k], high[v][k])
+    }
+  }
+
+  if first_level<n>((v, k) => low[v][k] != high[v][k]) < live_levels {
+    is_sure = first_level<n>((v, k) => high[v][k] - low[v][k] > 1.0) >= live_levels
+    for v in 0..n {
+      for k in 0..width {
+        posteriors[v][k] =
+          narrow_lane.settle_posterior(weights[v][k], own[v][k], mixed[v][k], low[v][k], high[v][k])
+      }
+    }
+  }
+
+  for v in 0..n {
+    for k in 0..width {
+      weights[v][k] = posteriors[v][k].clamp(min_weight, one - min_weight)
+    }
+  }
+
+  is_sure
 }
 
 // Returns 64 if there's none.
