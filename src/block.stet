@@ -101,7 +101,7 @@ pub fn encode(edit predictor: Predictor, bins: BinCount, spikes: [Offset]) -> Bl
   while not sender.is_done() {
     run_bins = silences[sender.spikes_sent] + 1
     encode_run(edit predictor, edit sender, run_bins, horizon: run_bins)
-    _ = predictor.known_runs(silences[sender.spikes_sent..], spike => { sender.put(spike) })
+    encode_known_runs(edit predictor, edit sender, silences[sender.spikes_sent..])
   }
 
   if end < bins {
@@ -113,7 +113,23 @@ pub fn encode(edit predictor: Predictor, bins: BinCount, spikes: [Offset]) -> Bl
 }
 
 fn encode_run(edit predictor: Predictor, edit sender: Sender, bins: Size, horizon: Size) {
-  _ = predictor.run(bins, :horizon(horizon), spike => sender.put(spike))
+  claim sender.spikes == old sender.spikes
+
+  _ = predictor.run(bins, :horizon(horizon), spike => {
+    invariant sender.spikes == old sender.spikes
+
+    sender.put(spike)
+  })
+}
+
+fn encode_known_runs(edit predictor: Predictor, edit sender: Sender, silences: [Size]) {
+  claim sender.spikes == old sender.spikes
+
+  _ = predictor.known_runs(silences, spike => {
+    invariant sender.spikes == old sender.spikes
+
+    _ = sender.put(spike)
+  })
 }
 
 // A run that outlasts its forecast has to be started again, so the forecast errs on the long side.

@@ -46,6 +46,8 @@ pub inline fn Predictor.run(
   forecast: Forecast,
   observe: fn(Probability) -> Bool,
 ) -> Size? {
+  claim @capacity == old @capacity
+
   silent_bins = match edit @stage {
     :before_first_spike(tree) | :plain(tree) => tree.run(max_bins, observe)
     :quick(tree) => tree.run(max_bins, forecast, observe)
@@ -67,6 +69,8 @@ pub fn Predictor.known_runs(
   silent_bins: [Size],
   observe: nonblocking fn(Probability),
 ) -> Size {
+  claim @capacity == old @capacity
+
   done = if edit @stage is :quick(tree) { tree.known_runs(silent_bins, observe) } else { return 0 }
   @stage.choose_tree(@depth, @capacity, @first_bins)
   done

@@ -9,6 +9,7 @@ part proofs/run_tree
 import parallel
 import ./band { Band }
 import ./context_tree { Capacity, Tree }
+import ./formula
 import ./probability { Probability, one }
 import ./spine { Depth, Spine }
 
@@ -33,6 +34,7 @@ pub type RunTree {
   claim @bands.size == @depth.ceil_div(band.lanes) and are_within(@bands, @depth)
   // Each band that the run may get to has predicted it, so none learns from a stale path.
   claim have_predicted(@bands, @spine.horizon, @older)
+  claim @spine.depth == @depth and @spine.can_advance()
 
 spec fn row_count(bands: [Band]) -> Int { bands.sum(band => Int(band.row_count())) }
 
@@ -113,6 +115,7 @@ pub inline fn RunTree.run(
   if before == 0 { @start(forecast) }
   loop {
     invariant have_predicted(@bands, @spine.horizon, @older) and @can_finish_run()
+    invariant @spine.depth == @depth and @spine.can_advance()
     invariant @spine.silent_bins <= min(before + max_bins, @spine.horizon)
     invariant RunTree.start.calls.size + Int(@spine.horizon != no_horizon)
       <= Int(before == 0) + Int(before == 0 or old @spine.horizon != no_horizon)
@@ -151,6 +154,13 @@ data Run { older: u64, silent_bins: Size }
 
 // `predictions` has a list for each band, with an item for each run that got to it.
 type Chunk { runs: List<Run> = [], predictions: List<List<[u32; band.lanes]>> = [] }
+  claim every of_band in @predictions { are_probabilities(of_band) }
+
+spec fn are_probabilities(predictions: [[u32; band.lanes]]) -> Bool {
+  every of_run in predictions {
+    every k in 0..band.lanes { formula.is_probability(of_run[k]) }
+  }
+}
 
 // Does what `run` would for each of these runs, as far as there's room, and returns how many that
 // was. With their lengths known, no band needs anything from the others or from the spine. So the
@@ -166,6 +176,7 @@ pub fn RunTree.known_runs(
   var done: Size = 0, ready = Chunk {}
   loop {
     invariant @spine.horizon == 0
+    invariant ready.runs.is_empty() or ready.predictions.size == @bands.size
 
     runs = @next_runs(silent_bins[done..])
     if runs.is_empty() and ready.runs.is_empty() { return done }
@@ -208,11 +219,13 @@ fn RunTree.next_runs(edit self, silent_bins: [Size]) -> List<Run> {
 fn predict_runs(edit bands: [Band], runs: [Run], _depth: Depth) -> List<List<[u32; band.lanes]>> {
   proved require are_within(bands, _depth)
   claim are_within(bands, _depth)
+  claim result.size == bands.size and every of_band in result { are_probabilities(of_band) }
   claim row_count(bands) <= row_count(old bands) + _depth * visit_count(runs, bands.size)
 
   var predictions = List.filled(bands.size, List<[u32; band.lanes]>())
   parallel.each_index(bands.size, index => {
     invariant are_within(bands, _depth)
+    invariant every of_band in predictions { are_probabilities(of_band) }
     invariant row_count(bands) <= row_count(old bands) + _depth * visit_count(runs, index)
 
     visits = runs.filter(run => run.silent_bins >= band.lanes * index)
@@ -226,7 +239,7 @@ fn predict_runs(edit bands: [Band], runs: [Run], _depth: Depth) -> List<List<[u3
 
 // `first_bin` is the bin of a run that the band's first lane predicts.
 fn predict_visits(edit one_band: Band, first_bin: Size, visits: [Run]) -> List<[u32; band.lanes]> {
-  claim one_band.reach == old one_band.reach
+  claim one_band.reach == old one_band.reach and are_probabilities(result)
   claim one_band.row_count() <= (old one_band).row_count() + (one_band.reach + 1) * visits.size
 
   List.filled_by(visits.size, at => {
@@ -241,23 +254,27 @@ fn predict_visits(edit one_band: Band, first_bin: Size, visits: [Run]) -> List<[
 }
 
 fn Chunk.pass_through(self, edit spine: Spine, observe: nonblocking fn(Probability)) {
-  claim if old spine.horizon == 0 { spine.horizon == 0 }
+  proved require @runs.is_empty() or band.lanes * @predictions.size >= spine.depth
+  claim spine.depth == old spine.depth and if old spine.horizon == 0 { spine.horizon == 0 }
 
   var used = List.filled(@predictions.size, 0)
   for run in @runs {
     var bins_left = run.silent_bins + 1
     for index in 0..bands_reached(run.silent_bins, used.size) {
+      invariant spine.depth == old spine.depth and spine.has_entered(band.lanes * index)
+
       spine.enter(index, @predictions[index][used[index]])
       used[index] += 1
     }
 
     spine.start(bins_left)
-    _ = spine.advance(spine.horizon, spike => {
+    has_spike = spine.advance(spine.horizon, spike => {
       bins_left -= 1
       observe(spike)
       bins_left == 0
     })
 
+    if not has_spike { panic("a known run ends with a spike") }
     spine.learn()
   }
 }
@@ -274,6 +291,7 @@ fn RunTree.start(edit self, forecast: Forecast) {
     invariant have_predicted(@bands, band.lanes * index, @older) and are_within(@bands, @depth)
     invariant most_rows_with(@bands, @older) <= most_rows_with(old @bands, @older)
     invariant Band.predict.calls.size == index
+    invariant @spine.depth == @depth and @spine.has_entered(band.lanes * index)
 
     if band.lanes * index >= horizon { break }
     predictions = @bands[index].predict(@older)
