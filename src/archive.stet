@@ -101,11 +101,10 @@ pub fn Compressor.add_line<E>(edit self, text: [u8], write: fn([u8]) fails E) {
     :cell(cell) => {
       @close_cell(write)
       @make_room(write)
-      header = concat([[u8(@depth)], u64(cell.bins).le_bytes(), cell.name])
       @batch.push(Packing {
         train: Train(cell, @depth),
         summary: Summary { cell },
-        payloads: [header],
+        payloads: [header_of(@depth, cell)],
       })
 
       @frames_in_batch += 1
@@ -311,6 +310,20 @@ fn Decompressor.write_batch<E>(edit self, write: fn([u8]) fails E) {
   if take batch.pop() is some(open) and not open.train.is_collected() {
     @batch = [Unpacking { train: take open.train, is_named: true }]
   }
+}
+
+pub proof fn header_round_trip(depth: Depth, cell: Cell) {
+  claim parse_header(header_of(depth, cell)) == (depth, cell)
+}
+
+fn header_of(depth: Depth, cell: Cell) -> List<u8> {
+  claim result.size == 9 + cell.name.size and result[0] == depth
+  claim result.le64(1) == u64(cell.bins) and result[9..] == cell.name.bytes
+
+  var header: List<u8> = [u8(depth)]
+  header.put_le64(u64(cell.bins))
+  header.extend(cell.name)
+  header
 }
 
 fn parse_header(payload: [u8]) -> (Depth, Cell)? {

@@ -86,6 +86,7 @@ fn Receiver.finish(take self, spikes_checksum: u32) -> List<Offset> {
 
 // `spikes` has to be in rising order, with each one inside the block.
 pub fn encode(edit predictor: Predictor, bins: BinCount, spikes: [Offset]) -> Block {
+  claim result.code.size <= max_code_size
   claim before Sender.finish(sender) {
     sender.spikes == spikes and sender.bins == bins and sender.is_done()
   }

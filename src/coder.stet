@@ -77,6 +77,7 @@ pub type Encoder {
   pub readonly bins: ProofOnly<List<Bin>> = proof_only([]),
 }
   claim is_encoding(@bins, @code, @interval.low, @interval.high)
+  claim @code.size <= max_bytes_per_bin * @bins.size
 
 pub fn Encoder.new() -> Encoder {
   claim result.bins.is_empty()
@@ -92,8 +93,10 @@ pub inline fn Encoder.put(edit self, spike: Probability, is_spike: Bool) {
   var side = @interval.side(@interval.split(spike), is_spike)
   while side.is_settled() {
     invariant is_encoding(@bins, @code, side.low, side.high)
+    invariant has_settled(side.high - side.low, @code.size - old @code.size)
 
     proof encoding_settles(@bins, @code, side.low, side.high)
+    proof settling_ends(side.high - side.low, @code.size - old @code.size)
     @code.push(side.shift())
   }
 
@@ -101,7 +104,7 @@ pub inline fn Encoder.put(edit self, spike: Probability, is_spike: Bool) {
 }
 
 pub fn Encoder.finish(take self) -> List<u8> {
-  claim result == code_of(@bins)
+  claim result == code_of(@bins) and result.size <= max_bytes_per_bin * @bins.size + 1
 
   proof encoding_ends(@bins, @code, @interval.low, @interval.high)
   if @interval.last_byte() is some(byte) { @code.push(byte) }

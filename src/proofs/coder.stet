@@ -241,3 +241,19 @@ proof fn decoding_settles(bins: [Bin], code: [u8], at: Int, low: u64, high: u64)
     prove at < code.size and code[at + 1..] == code[at..][1..]
   }
 }
+
+// Whether an interval is as wide as it has to be, once this many bytes have been taken off.
+spec fn has_settled(width: Int, bytes: Int) -> Bool {
+  opaque
+
+  claim if result { 0 <= bytes <= window_bytes }
+
+  0 <= bytes <= window_bytes and width + 1 >= 1 << (8 * bytes)
+}
+
+proof fn settling_ends(width: Int, bytes: Int) {
+  require has_settled(width, bytes), width < 1 << 56
+  claim has_settled(256 * width + 255, bytes + 1) by { cases bytes }
+
+  unfold has_settled(width, bytes)
+}
