@@ -11,6 +11,7 @@
 // wraps. It only passes that on to other such lanes.
 part proofs/spine
 
+import cpu/simd512
 import ./band { lanes }
 import ./evidence { Evidence, Weight, count_limit, min_weight }
 import ./formula { is_probability }
@@ -601,6 +602,7 @@ simd fn Spine.redo_step(edit self) {
     and @stored.divisors[0] + @silent_bins <= count_limit
   claim @can_advance() and @place() == (old self).place()
 
+  simd512.enable()
   spec at = Place { ..@place(), step: @silent_bins - 1 }
   proof mask_gives_slot(at.step, @depth)
   passed = @trail[(@silent_bins - 1) & @trail_mask()]
@@ -684,6 +686,7 @@ pub simd fn Spine.learn(edit self) {
   }
 
   spec at = @place()
+  simd512.enable()
   (silent_bins, trail_mask) = (i32(@silent_bins), @trail_mask())
 
   // Equal shares leave the other levels' weights as they are.
