@@ -1,3 +1,5 @@
+import sim
+
 fn compress(
   text: Str,
   depth: Depth,
@@ -29,10 +31,7 @@ test "the largest block fits in a frame" {
   expect 4 + block.max_code_size <= frames.max_payload_size
 }
 
-test "any recording comes back, and its summaries account for the file" (
-  trains: List<List<Bool>>,
-  depth: Depth,
-) {
+fn recording(trains: [List<Bool>]) -> Text {
   var text = ""
   for bins in trains {
     text.add("cell a {bins.size}\n")
@@ -41,6 +40,14 @@ test "any recording comes back, and its summaries account for the file" (
     }
   }
 
+  text
+}
+
+test "any recording comes back, and its summaries account for the file" (
+  trains: List<List<Bool>>,
+  depth: Depth,
+) {
+  text = recording(trains)
   (file, summaries) = compress(text, depth)
   expect decompress(file) == text
   expect summaries.map(summary => (Int(summary.cell.bins), Int(summary.spikes)))
@@ -71,6 +78,30 @@ test "it makes no difference where a batch ends" {
   (file, summaries) = compress(text, 0, batch_frames)
   expect (file, summaries) == compress(text, 0)
   expect decompress(file, batch_frames) == text
+}
+
+type SmallBatch = Size where 1 <= it <= 6
+
+test "nor whether the two sides have batches of the same size" (
+  trains: List<List<Bool>>,
+  compressing: SmallBatch,
+  decompressing: SmallBatch,
+) {
+  text = recording(trains)
+  (file, summaries) = compress(text, 8, compressing)
+  expect (file, summaries) == compress(text, 8)
+  expect decompress(file, decompressing) == text
+}
+
+test "any recording's file is refused once a stretch of it is overwritten, lost or added" (
+  trains: List<List<Bool>>,
+  lost: u8,
+  added: List<u8>,
+) {
+  (file, _) = compress(recording(trains), 8)
+  at = Sim.below(file.size + 1)
+  damaged = concat([file[..at], added, file[min(at + each(Int(lost), added.size), file.size)..]])
+  if damaged != file { expect decompress(damaged) fails _ }
 }
 
 test "a wrong block is reported before a later fault" {

@@ -6,8 +6,11 @@ data Run { older: u64, silent_lanes: Int where 0 <= it <= lanes + 1 }
 
 // Compares a band with a tree that has a node for each lane, level and history.
 fn expect_plain_predictions(reach: Reach, runs: [Run]) {
+  asks_ahead = each(false, true)
   var band = Band(reach), nodes = Map<(Int, Int, u64), Evidence>()
   for at, run in runs {
+    // A decoder also asks about runs that never get to the band, which makes rows for them.
+    if asks_ahead and at % 3 == 0 { _ = band.predict(run.older ^ (u64(1) << (at % 64))) }
     predicted = band.predict(run.older)
 
     // Every other hint is wrong.

@@ -52,6 +52,16 @@ test "and so it is over several chunks of runs, and when room runs out in one" {
   expect_plain_codes(20, each(5000, 30_000, max_nodes), blocks)
 }
 
+test "and when runs are long enough to get to every band, and to cross from block to block" (
+  depth: Depth,
+  spare_nodes: u16,
+  seed: u8,
+) {
+  var rng = random.new(seed)
+  blocks = List.filled_by(4, _ => List.filled_by(rng.below(2000), _ => rng.chance(0.03)))
+  expect_plain_codes(depth, each(Int(spare_nodes) + 1, max_nodes), blocks)
+}
+
 test "a spike comes back after the longest silence that a block holds" {
   spikes: List<Offset> = [max_bins - 1]
   var sender = Predictor(8, max_bins), receiver = Predictor(8, max_bins)

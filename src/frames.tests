@@ -50,6 +50,16 @@ test "a file with any one bit flipped is refused" {
   }
 }
 
+// The proof leaves these bytes out.
+test "a file with any byte of a size changed is refused" {
+  at = each(5, 15, 25, 35) + each(0..4)
+  for change in 1..256 {
+    var file = sample()
+    file[at] ^= u8(change)
+    expect read_all(file, 7) fails _
+  }
+}
+
 test "a frame that's lost, repeated or moved is noticed" {
   file = sample()
   expect read_all(concat([file[..15], file[25..]]), 64) fails :bad_checksum

@@ -53,3 +53,8 @@ test "and so it does at each vector's edge, with young nodes and with very old o
 
   expect_plain_predictions(each(1, 15, 16, 17, 32, 33, 48, 64), each(1, 1900, 1_000_000_000), runs)
 }
+
+test "and up to the last bin of the longest cell that it takes" {
+  runs = [Run { silent_bins: 70, spare: 0, seed: 1 }, Run { silent_bins: 8, spare: 0, seed: 2 }]
+  expect_plain_predictions(each(2, 64), count_limit - 1 - 80, runs)
+}
