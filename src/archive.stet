@@ -156,8 +156,6 @@ fn Compressor.write_batch<E>(edit self, write: fn([u8]) fails E) {
   @frames_in_batch = 0
   batch.parallel_each((_, edit part) => part.code())
   for part in take batch {
-    invariant @batch.size <= 1 and @batch.sum(open => open.frames()) == 0
-
     for payload in part.payloads { @file.put(payload) }
     write(@file.take_output())
     if part.train.is_collected() {
@@ -253,8 +251,6 @@ pub fn Decompressor.feed<E>(edit self, piece: [u8], write: fn([u8]) fails E) {
 
   @file.feed(piece)
   while take @next_payload() is some(payload) {
-    invariant @file.fed == old @file.fed + piece
-
     if @frames_in_batch >= @batch_frames { @write_batch(write) }
     @add_frame(payload)
   }

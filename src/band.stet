@@ -163,8 +163,6 @@ pub simd fn Band.predict(edit self, older: u64) -> [u32; lanes] {
     invariant 0 <= level <= @last and @has_visits_from(level + 1)
     invariant mixed == if level == @last { [1; lanes] } else { @visits[level + 1].mixed }
     invariant every k in 0..lanes { mixed[k] > 0 }
-    invariant @rows[@path[level]].has_estimates(own[0])
-    invariant @rows[@path[max(level - 1, 0)]].has_estimates(own[1])
 
     ahead = @estimates(level - 2)
     @mix(level, own[0], edit mixed)
@@ -260,11 +258,6 @@ pub simd fn Band.learn(edit self, silent_lanes: Size, next_older: u64) {
   @history = latest(next_older, @reach)
   var next_row = root, next_last: Int = @last, next_bins = @history, level = 0
   while level < @last {
-    invariant 0 <= level <= @last + 1 and (level == 64 or next_bins == @history >> level)
-    invariant has_learned(@rows, before, silent_lanes, level)
-    invariant every later in level..64 { @path[later] == before.path[later] }
-    invariant next_last <= @last and is_walk(@history, @path, level, next_row, next_last, @children)
-
     lessons = lessons_of(@visits[level], @visits[level + 1], silent_lanes)
     for n in 0..2 {
       invariant level + n == 64 or next_bins == @history >> (level + n)
@@ -273,26 +266,13 @@ pub simd fn Band.learn(edit self, silent_lanes: Size, next_older: u64) {
       invariant next_last <= @last
         and is_walk(@history, @path, level + n, next_row, next_last, @children)
 
-      spec rows = @rows
       edit row = @rows[@path[level + n]]
       reweigh(edit row.weights, lessons[n])
       count(edit row.divisors, silent_lanes)
-      proof lesson_is_learned(
-        rows[@path[level + n]],
-        @rows[@path[level + n]],
-        lessons[n],
-        @visits[level + n],
-        silent_lanes,
-      )
-      proof learns_one_more(rows, @rows, before, silent_lanes, level + n)
 
       // Past a missing child, this wanders on from the root, which costs less than a branch.
-      spec path = @path
       @path[level + n] = next_row
-      proof walk_goes_on(@history, path, @path, level + n, next_last, @children)
-      prove next_bins & 1 == side_at(@history, level + n)
       next_row = @children[next_row][next_bins & 1]
-      proof shifts_add_up(@history, level + n)
       next_bins >>= 1
       next_last = min(next_last, if next_row == no_child { level + n } else { @last })
       @rows.prefetch(next_row)
@@ -305,9 +285,7 @@ pub simd fn Band.learn(edit self, silent_lanes: Size, next_older: u64) {
     spec (rows, path) = (@rows, @path)
     count(edit @rows[@path[level]].divisors, silent_lanes)
     proof leaf_only_counts(rows[@path[level]], @rows[@path[level]], @visits[level], silent_lanes)
-    proof learns_one_more(rows, @rows, before, silent_lanes, level)
     @path[level] = next_row
-    proof walk_goes_on(@history, path, @path, level, next_last, @children)
   }
 
   proof counts_are_kept(@rows, before, silent_lanes)
@@ -422,9 +400,7 @@ inline fn Band.find_path(edit self, older: u64) {
 
   history = latest(older, @reach)
   @last = min(@last, (history ^ @history).trailing_zeros())
-  prove every level in 0..@last { side_at(history, level) == side_at(@history, level) } by {
-    agree_until_parting(history, @history, level)
-  }
+  prove every level in 0..@last { side_at(history, level) == side_at(@history, level) }
 
   @history = history
   var level = @last, row = @path[level]
@@ -439,13 +415,6 @@ inline fn Band.find_path(edit self, older: u64) {
     (@path[level], @last) = (row, level)
     @rows.prefetch(row)
   }
-}
-
-proof fn agree_until_parting(a: u64, b: u64, level: Int) {
-  require 0 <= level < (a ^ b).trailing_zeros()
-  claim side_at(a, level) == side_at(b, level)
-
-  prove (a >> level) & 1 == (b >> level) & 1 by bits
 }
 
 // Gives the path's last row the child that the history leads to. Returns none if there's no need

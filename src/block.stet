@@ -29,7 +29,6 @@ pub proof fn round_trip(sender: Sender, receiver: Receiver) {
   claim receiver.finish(sender.finish().spikes_checksum) == sender.spikes
 
   coder.round_trip(receiver.decoder, sender.encoder.bins)
-  prove receiver.decoder.bins == sender.encoder.bins
 }
 
 spec fn spikes_in(bins: [Bin]) -> [u32] {

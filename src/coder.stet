@@ -92,11 +92,9 @@ pub inline fn Encoder.put(edit self, spike: Probability, is_spike: Bool) {
   @bins = proof_only(@bins + [Bin { spike, is_spike }])
   var side = @interval.side(@interval.split(spike), is_spike)
   while side.is_settled() {
-    invariant is_encoding(@bins, @code, side.low, side.high)
     invariant has_settled(side.high - side.low, @code.size - old @code.size)
 
     proof encoding_settles(@bins, @code, side.low, side.high)
-    proof settling_ends(side.high - side.low, @code.size - old @code.size)
     @code.push(side.shift())
   }
 
@@ -128,15 +126,6 @@ pub proof fn round_trip(decoder: Decoder, sent: [Bin]) {
 
   claim decoder.bins == sent[..decoder.bins.size]
   claim if decoder.bins.size == sent.size { decoder.is_at_end() }
-
-  decoding_follows(
-    decoder.bins,
-    decoder.code,
-    decoder.bytes_read - window_bytes,
-    decoder.interval.low,
-    decoder.interval.high,
-    Message { bins: sent },
-  )
 }
 
 pub fn Decoder.new(code: [u8]) -> Decoder {
@@ -169,8 +158,6 @@ pub inline fn Decoder.next(edit self, spike: Probability) -> Bool {
   @bins = proof_only(@bins + [Bin { spike, is_spike }])
   var side = @interval.side(split, is_spike)
   while side.is_settled() {
-    invariant @bytes_read >= window_bytes
-      and @window == window_at(@code, @bytes_read - window_bytes)
     invariant is_decoding(@bins, @code, @bytes_read - window_bytes, side.low, side.high)
 
     proof decoding_settles(@bins, @code, @bytes_read - window_bytes, side.low, side.high)

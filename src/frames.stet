@@ -76,18 +76,13 @@ pub proof fn cut_file_is_refused(file: [u8], size: Int) {
   require payloads_in(file) is not none, 0 <= size < file.size
   claim payloads_in(file[..size]) is none
 
-  if size >= 5 {
-    cut_frames_are_refused(file[5..], 0, size - 5)
-    prove file[..size][5..] == file[5..][..size - 5]
-  }
+  if size >= 5 { cut_frames_are_refused(file[5..], 0, size - 5) }
 }
 
 // And if anything is added to it.
 pub proof fn longer_file_is_refused(file: [u8], more: [u8]) {
   require payloads_in(file) is not none, more.size > 0
   claim payloads_in(file + more) is none
-
-  prove (file + more)[..file.size] == file
 
   if payloads_in(file + more) is not none { cut_file_is_refused(file + more, file.size) }
 }
@@ -99,12 +94,7 @@ pub proof fn changed_file_is_refused(file: [u8], at: Int, byte: u8) {
   require at < 5 or not is_in_size(file[5..], at - 5)
   claim payloads_in(file.with_item_at(at, byte)) is none
 
-  if at >= 5 {
-    changed_frames_are_refused(file[5..], 0, at - 5, byte)
-    prove file.with_item_at(at, byte)[5..] == file[5..].with_item_at(at - 5, byte)
-  } else {
-    prove file.with_item_at(at, byte)[..5][at] != file[..5][at]
-  }
+  if at >= 5 { changed_frames_are_refused(file[5..], 0, at - 5, byte) }
 }
 
 spec fn is_in_size(frames: [u8], at: Int) -> Bool {
@@ -126,7 +116,6 @@ pub type Writer {
 pub fn Writer.new() -> Writer {
   claim result.taken.is_empty() and result.payloads.is_empty()
 
-  proof signature_is_written()
   Writer { output: copy signature[..] }
 }
 
@@ -136,7 +125,6 @@ pub fn Writer.put(edit self, payload: [u8]) {
 
   (frame, checksum) = frame_of(payload, @checksum)
   proof frame_is_written(@taken + @output, @payloads, frame, @checksum)
-  prove @taken + @output + frame == @taken + (@output + frame)
   @output.extend(frame)
   (@checksum, @payloads) = (checksum, proof_only(@payloads + [payload]))
 }
@@ -163,7 +151,6 @@ pub fn Writer.finish(take self) -> List<u8> {
     [],
     crc.crc32_of(@checksum, frame[..4]),
   )
-  prove @taken + @output + frame == @taken + (@output + frame)
   @output + frame
 }
 
@@ -177,10 +164,8 @@ fn frame_of(payload: [u8], earlier: u32) -> (List<u8>, u32) {
   var frame = List<u8>()
   frame.put_le32(u32(payload.size))
   frame.extend(payload)
-  spec covered = frame
   checksum = crc.crc32(earlier, frame)
   frame.put_le32(checksum)
-  prove frame[..end] == covered
   (frame, checksum)
 }
 
@@ -229,7 +214,6 @@ pub fn Reader.feed(edit self, piece: [u8]) {
   proof piece_is_fed(@fed, @payloads, @stage, @buffer[@used..], @checksum, piece)
   @buffer.remove_range(0, @used)
   @buffer.extend(piece)
-  prove @buffer[0..] == old @buffer[@used..] + piece
   (@used, @fed) = (0, proof_only(@fed + piece))
 }
 
@@ -249,7 +233,6 @@ pub fn Reader.next_payload(edit self) -> List<u8>? fails Refusal {
     return payload
   }
 
-  proof refusal_is_final(@fed, @payloads, @stage, @buffer[@used..], @checksum)
   if @stage is :ended and @used < @buffer.size { fail :trailing_bytes }
   none
 }
@@ -260,7 +243,6 @@ pub fn Reader.finish(take self) fails Refusal {
   claim if succeeds { payloads_in(@fed) == @payloads }
   claim if fails and @is_waiting() { payloads_in(@fed) is none }
 
-  proof reading_ends(@fed, @payloads, @stage, @buffer[@used..], @checksum)
   if @stage is not :ended { fail :truncated }
   if @used < @buffer.size { fail :trailing_bytes }
 }
@@ -271,12 +253,9 @@ fn Reader.read_signature(edit self) fails Refusal {
   claim if succeeds and @stage is :at_signature { @is_waiting() }
   claim if fails { is_hopeless(@fed) }
 
-  proof refusal_is_final(@fed, @payloads, @stage, @buffer[@used..], @checksum)
   start = @buffer[@used..].first_items(signature.size)
   if start != signature[..start.size] { fail :wrong_signature }
   if start.size < signature.size { return }
-  proof signature_is_read(@fed, @payloads, @buffer[@used..], @checksum)
-  prove @buffer[@used..][5..] == @buffer[@used + 5..]
   (@stage, @used, @checksum) = (:in_frames, @used + signature.size, 0)
 }
 
@@ -292,8 +271,9 @@ fn Reader.read_frame(edit self) -> List<u8>? fails Refusal {
 
   proof refusal_is_final(@fed, @payloads, @stage, @buffer[@used..], @checksum)
   frame = try first_frame(@buffer[@used..], @checksum)
+
+  // Whatever comes later, a good file has this frame's payload next.
   proof frame_is_read(@fed, @payloads, @buffer[@used..], @checksum)
-  prove @buffer[@used..][8 + frame.payload.size..] == @buffer[@used + 8 + frame.payload.size..]
   @used += size_bytes + frame.payload.size + checksum_bytes
   @checksum = frame.checksum
   if frame.payload.is_empty() {

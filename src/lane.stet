@@ -123,12 +123,6 @@ pub inline fn reweigh(weight: Weight, own_share: u64, mixed_share: u64, reciproc
   }
 
   dividend = times(u64(weight), own_share) + mixed_share / 2
-  proof if own_share <= one and is_reciprocal(reciprocal, mixed_share) {
-    prove dividend == Int(weight) * Int(own_share) + Int(mixed_share) / 2
-    prove dividend <= 1 << 62
-    prove is_roughly(F64(dividend), dividend)
-    unfold formula.posterior(weight, own_share, mixed_share)
-  }
 
   quotient = divide(dividend, F64(dividend), mixed_share, reciprocal)
   u32.wrap(quotient.clamp(rounder_bits + min_weight, rounder_bits + one - min_weight))

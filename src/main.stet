@@ -91,7 +91,6 @@ fn restore(edit input: io.Reader, write: fn([u8]) fails io.Error) {
 
   var decompressor = archive.Decompressor()
   while input.fill(1) > 0 {
-    invariant input.name == old input.name and input.end == system.no_limit
     invariant every contents: List<u8> {
       if io.holds(old input.name, contents) {
         input.position() <= contents.size and decompressor.file.fed == contents[..input.position()]

@@ -81,8 +81,6 @@ pub inline fn settle_posterior(weight: Weight, own: u32, mixed: u32, low: F32, h
   left = weight *% own_share +% share / 2 -% larger *% share
   proof if are_bounds(weight, own, mixed, low, high) and not high - low > 1.0 {
     change_has_sign(weight, own_share, share)
-    exact = formula.posterior(weight, own_share, share)
-    prove exact <= larger <= exact + 1
     left_shows_excess(weight, own_share, share, larger)
   }
 
@@ -106,7 +104,6 @@ pub spec fn is_reciprocal(reciprocal: F32, divisor: Int) -> Bool {
 pub inline fn reciprocal(divisor: u32) -> F32 {
   claim if min_divisor <= divisor <= count_limit { is_reciprocal(result, divisor) }
 
-  proof if min_divisor <= divisor <= count_limit { division_is_close(i32(divisor)) }
   1.0 / signed(divisor)
 }
 
@@ -144,9 +141,7 @@ pub inline fn next_estimate(own: u32, remainder: u32, divisor: u32, per_bin: F32
       and is_reciprocal(per_bin, divisor)
       and divisor > min_divisor {
     guess = whole(signed(excess).mul_add(per_bin, signed_rounder)) - max_change
-    prove i32.wrap(excess) == Int(remainder) - own
     change_is_close(i32.wrap(excess), i32(divisor), per_bin)
-    prove change == u32.wrap(guess)
     change_is_corrected(own, remainder, divisor, guess, change, left)
   }
 

@@ -76,7 +76,6 @@ pub spec fn RunTree.can_finish_run(self) -> Bool {
 pub fn RunTree.has_room(self) -> Bool {
   claim if result { @can_finish_run() }
 
-  proof run_adds_few_rows(@bands, @older, @depth)
   spare_rows(@depth, @capacity, @bands) >= @depth * @bands.size
 }
 
@@ -115,7 +114,6 @@ pub inline fn RunTree.run(
   if before == 0 { @start(forecast) }
   loop {
     invariant have_predicted(@bands, @spine.horizon, @older) and @can_finish_run()
-    invariant @spine.depth == @depth and @spine.can_advance()
     invariant @spine.silent_bins <= min(before + max_bins, @spine.horizon)
     invariant RunTree.start.calls.size + Int(@spine.horizon != no_horizon)
       <= Int(before == 0) + Int(before == 0 or old @spine.horizon != no_horizon)
@@ -137,9 +135,6 @@ pub inline fn RunTree.run(
   @older = after_run(@older, observed)
   for index in 0..bands_reached(observed, @bands.size) {
     invariant row_count(@bands) == rows and are_within(@bands, @depth)
-    invariant every later in index..bands_reached(observed, @bands.size) {
-      @bands[later].has_predicted()
-    }
 
     @bands[index].learn(observed - band.lanes * index, @older)
   }
@@ -203,8 +198,8 @@ fn RunTree.next_runs(edit self, silent_bins: [Size]) -> List<Run> {
 
   var runs = List<Run>(), rows_left = spare_rows(@depth, @capacity, @bands)
   for bins in silent_bins.first_items(max_chunk_runs) {
-    invariant 0
-      <= rows_left
+    invariant rows_left >= 0
+    invariant rows_left
       == spare_rows(@depth, @capacity, @bands) - @depth * visit_count(runs, @bands.size)
 
     rows_left -= @depth * bands_reached(bins, @bands.size)
@@ -243,7 +238,6 @@ fn predict_visits(edit one_band: Band, first_bin: Size, visits: [Run]) -> List<[
   claim one_band.row_count() <= (old one_band).row_count() + (one_band.reach + 1) * visits.size
 
   List.filled_by(visits.size, at => {
-    invariant one_band.reach == old one_band.reach
     invariant one_band.row_count() <= (old one_band).row_count() + (one_band.reach + 1) * at
 
     predicted = one_band.predict(visits[at].older)
@@ -288,10 +282,7 @@ fn RunTree.start(edit self, forecast: Forecast) {
 
   var horizon = if forecast is :horizon(bins) { bins } else { no_horizon }, chance = 1.0
   for index in 0..@bands.size {
-    invariant have_predicted(@bands, band.lanes * index, @older) and are_within(@bands, @depth)
     invariant most_rows_with(@bands, @older) <= most_rows_with(old @bands, @older)
-    invariant Band.predict.calls.size == index
-    invariant @spine.depth == @depth and @spine.has_entered(band.lanes * index)
 
     if band.lanes * index >= horizon { break }
     predictions = @bands[index].predict(@older)

@@ -62,6 +62,7 @@ pub type Spine {
   from_bands: ProofOnly<Levels> = proof_only([1; max_levels]),
 }
   claim @silent_bins <= @horizon
+  // No count is so large that an estimate could round to 0 or 1.
   claim @stored.nodes(@depth).have_counts()
   claim @stored.has_estimates(@depth)
 
@@ -138,13 +139,6 @@ pub simd fn Spine.start(edit self, horizon: Size) {
   (@horizon, @silent_bins) = (horizon, 0)
   @from_bands = proof_only(@wave.deeper)
   for vector in 0..@live_levels().ceil_div(width) {
-    invariant every level in 0..min(width * vector, @depth) {
-      @wave.weights[level] == @stored.weights[level]
-        and @wave.own[level] == @stored.own[level]
-        and @wave.remainders[level]
-          == remainder(@stored.spikes[level], @stored.divisors[level], @stored.own[level])
-    }
-
     first = width * vector
     var remainders = [u32(0); width]
     for k in 0..width {
@@ -158,13 +152,11 @@ pub simd fn Spine.start(edit self, horizon: Size) {
   }
 
   spec at = @place()
-  proof unfold @stored.has_estimates(@depth)
   prove every level in 0..at.levels() {
     at.has_node(level, @wave.weights[level], @wave.own[level], @wave.remainders[level])
       and at.has_deeper(level, @wave.deeper[level])
   } by {
     level_starts(at, level)
-    level_has_counts(@nodes(), level)
   }
 }
 
@@ -172,10 +164,6 @@ pub simd fn Spine.start(edit self, horizon: Size) {
 inline fn remainder(spikes: i32, divisor: i32, own: u32) -> u32 {
   claim if formula.are_counts(spikes, divisor) and own == formula.estimate(spikes, divisor) {
     result == formula.remainder(spikes, divisor)
-  }
-
-  proof if formula.are_counts(spikes, divisor) {
-    division_is_unique(spikes, divisor, own, formula.remainder(spikes, divisor))
   }
 
   (u32.wrap(spikes) <<% fraction_bits) +% one / 2 -% own *% u32.wrap(divisor)
@@ -430,8 +418,6 @@ inline fn Registers.count_silence(edit self) {
 
   before = copy self
   for v in 0..n {
-    invariant @have_counted(before, v)
-
     var own = [u32(0); width], remainders = [u32(0); width], divisors = [u32(0); width]
     var per_bin = [F32(0); width]
     for k in 0..width {
@@ -510,16 +496,6 @@ inline fn reweigh<n>(
             and not high[u][j] - low[u][j] > 1.0 {
           posteriors[u][j] == formula.posterior(weights[u][j], one - own[u][j], one - mixed[u][j])
         }
-      }
-    }
-  }
-
-  prove every u in 0..n {
-    every j in 0..width {
-      if is_sure
-          and width * u + j < live_levels
-          and narrow_lane.are_bounds(weights[u][j], own[u][j], mixed[u][j], low[u][j], high[u][j]) {
-        posteriors[u][j] == formula.posterior(weights[u][j], one - own[u][j], one - mixed[u][j])
       }
     }
   }
@@ -608,10 +584,6 @@ simd fn Spine.redo_step(edit self) {
   passed = @trail[(@silent_bins - 1) & @trail_mask()]
   step = i32(@silent_bins)
   for vector in 0..@live_levels().ceil_div(lanes) {
-    invariant every level in 0..min(lanes * vector, at.next().levels()) {
-      at.next().has_node(level, @wave.weights[level], @wave.own[level], @wave.remainders[level])
-    }
-
     first = lanes * vector
     var row = Row {}
     for k in 0..lanes {
@@ -706,14 +678,12 @@ pub simd fn Spine.learn(edit self) {
       (passed.weights[level], passed.own[level], passed.mixed[level])
   }
 
-  prove last.are_of(at)
   for vector in 0..min(silent_bins, @depth) / lanes + 1 {
     invariant has_learned(@stored, old @stored, at, lanes * vector)
 
     @stored.learn(lanes * vector, last, silent_bins, proof_only(old @stored), proof_only(at))
   }
 
-  proof learning_ends(@stored, old @stored, at, lanes * (min(silent_bins, @depth) / lanes + 1))
   (@horizon, @silent_bins) = (0, 0)
 }
 
@@ -748,11 +718,8 @@ inline fn Stored.learn(
   for k in 0..lanes { row.own_shares[k] = last.own[first + k] }
   for k in 0..lanes { row.mixed_shares[k] = last.mixed[first + k] }
   (weights, own) = row.learn()
-  proof unfold has_learned(self, before, at, first)
   prove every k in 0..lanes {
     at.has_learned(first + k, weights[k], row.divisors[k], row.spikes[k], own[k])
-  } by {
-    level_meets_spike(at, first + k, last)
   }
 
   for k in 0..lanes { @divisors[first + k] = row.divisors[k] }

@@ -84,7 +84,4 @@ pub proof fn later_bands_are_ignored(a: Model, b: Model, level: Int, step: Int) 
     later_bands_are_ignored(a, b, level, step - 1)
     later_bands_are_ignored(a, b, level + 1, step - 1)
   }
-
-  unfold a.visit(level, step)
-  unfold b.visit(level, step)
 }

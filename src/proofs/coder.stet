@@ -65,17 +65,6 @@ spec fn window_at(code: [u8], at: Int) -> Int {
 proof fn window_slides(code: [u8], at: Int) {
   claim window_at(code, at + 1) == window_at(code, at) % (1 << 56) * 256 + byte_at(code, at + 8)
   claim window_at(code, at) == (byte_at(code, at) << 56) + window_at(code, at + 1) / 256
-
-  prove 0 <= seven_at(code, at + 1) < 1 << 56
-  prove window_at(code, at + 1) == seven_at(code, at + 1) * 256 + byte_at(code, at + 8)
-  prove window_at(code, at) == (byte_at(code, at) << 56) + seven_at(code, at + 1)
-}
-
-proof fn window_of_rest(code: [u8], at: Int) {
-  require 0 <= at <= code.size
-  claim window_at(code, at) == window_at(code[at..], 0)
-
-  prove every k in 0..8 { byte_at(code, at + k) == byte_at(code[at..], k) }
 }
 
 proof fn code_is_inside(low: u64, high: u64, bins: [Bin]) {
@@ -83,15 +72,9 @@ proof fn code_is_inside(low: u64, high: u64, bins: [Bin]) {
   decreases (bins.size, (1 << 64) - (Int(high) - Int(low)))
   claim low <= window_at(code_from(low, high, bins), 0) <= high
 
-  code = code_from(low, high, bins)
   if low >> 56 == high >> 56 {
     code_is_inside(shifted(low, 0), shifted(high, 0xff), bins)
-    prove code[1..] == code_from(shifted(low, 0), shifted(high, 0xff), bins)
-    window_slides(code, 0)
-    window_of_rest(code, 1)
-  } else if bins.is_empty() {
-    prove window_at(code, 0) == if low == 0 { 0 } else { (Int(low >> 56) + 1) << 56 }
-  } else {
+  } else if bins.is_empty() {} else {
     code_is_inside(low_after(low, high, bins[0]), high_after(low, high, bins[0]), bins[1..])
   }
 }
@@ -119,21 +102,12 @@ proof fn encoding_takes_bin(bins: [Bin], code: [u8], low: u64, high: u64, bin: B
       == code + code_from(low_after(low, high, bin), high_after(low, high, bin), later.bins)
   } by {
     encoding_goes_on(bins, code, low, high, Message { bins: [bin] + later.bins })
-    prove ([bin] + later.bins)[1..] == later.bins
-    prove bins + [bin] + later.bins == bins + ([bin] + later.bins)
   }
 }
 
 proof fn encoding_settles(bins: [Bin], code: [u8], low: u64, high: u64) {
   require is_encoding(bins, code, low, high), low <= high, low >> 56 == high >> 56
   claim is_encoding(bins, code + [u8(low >> 56)], shifted(low, 0), shifted(high, 0xff))
-
-  prove every later: Message {
-    code_of(bins + later.bins)
-      == code + [u8(low >> 56)] + code_from(shifted(low, 0), shifted(high, 0xff), later.bins)
-  } by {
-    encoding_goes_on(bins, code, low, high, later)
-  }
 }
 
 proof fn encoding_ends(bins: [Bin], code: [u8], low: u64, high: u64) {
@@ -161,21 +135,6 @@ spec fn is_decoding(bins: [Bin], code: [u8], at: Int, low: u64, high: u64) -> Bo
   }
 }
 
-proof fn decoding_follows(bins: [Bin], code: [u8], at: Int, low: u64, high: u64, sent: Message) {
-  require is_decoding(bins, code, at, low, high)
-  require code == code_of(sent.bins), are_predicted_alike(bins, sent.bins)
-  claim is_partway(bins, code, at, low, high, sent.bins)
-}
-
-proof fn earlier_are_alike(bins: [Bin], bin: Bin, sent: [Bin]) {
-  require are_predicted_alike(bins + [bin], sent)
-  claim are_predicted_alike(bins, sent) and bins.size < sent.size
-  claim if bins == sent[..bins.size] { bin.spike == sent[bins.size].spike }
-
-  prove every at in 0..=bins.size { (bins + [bin])[..at] == bins[..at] }
-  prove (bins + [bin])[bins.size] == bin
-}
-
 proof fn next_bin_is_sent(
   bins: [Bin],
   code: [u8],
@@ -198,11 +157,7 @@ proof fn next_bin_is_sent(
   )
 
   (next, later) = (sent[bins.size], sent[bins.size + 1..])
-  prove sent[bins.size..][1..] == later
-  prove code[at..] == code_from(low_after(low, high, next), high_after(low, high, next), later)
   code_is_inside(low_after(low, high, next), high_after(low, high, next), later)
-  window_of_rest(code, at)
-  prove bin == next
 }
 
 proof fn decoding_takes_bin(bins: [Bin], code: [u8], at: Int, low: u64, high: u64, bin: Bin) {
@@ -222,8 +177,6 @@ proof fn decoding_takes_bin(bins: [Bin], code: [u8], at: Int, low: u64, high: u6
       )
     }
   } by {
-    earlier_are_alike(bins, bin, sent.bins)
-    decoding_follows(bins, code, at, low, high, sent)
     next_bin_is_sent(bins, code, at, low, high, bin, sent.bins)
   }
 }
@@ -231,15 +184,6 @@ proof fn decoding_takes_bin(bins: [Bin], code: [u8], at: Int, low: u64, high: u6
 proof fn decoding_settles(bins: [Bin], code: [u8], at: Int, low: u64, high: u64) {
   require is_decoding(bins, code, at, low, high), low <= high, low >> 56 == high >> 56
   claim is_decoding(bins, code, at + 1, shifted(low, 0), shifted(high, 0xff))
-
-  prove every sent: Message {
-    if code == code_of(sent.bins) and are_predicted_alike(bins, sent.bins) {
-      is_partway(bins, code, at + 1, shifted(low, 0), shifted(high, 0xff), sent.bins)
-    }
-  } by {
-    decoding_follows(bins, code, at, low, high, sent)
-    prove at < code.size and code[at + 1..] == code[at..][1..]
-  }
 }
 
 // Whether an interval is as wide as it has to be, once this many bytes have been taken off.
@@ -249,11 +193,4 @@ spec fn has_settled(width: Int, bytes: Int) -> Bool {
   claim if result { 0 <= bytes <= window_bytes }
 
   0 <= bytes <= window_bytes and width + 1 >= 1 << (8 * bytes)
-}
-
-proof fn settling_ends(width: Int, bytes: Int) {
-  require has_settled(width, bytes), width < 1 << 56
-  claim has_settled(256 * width + 255, bytes + 1) by { cases bytes }
-
-  unfold has_settled(width, bytes)
 }

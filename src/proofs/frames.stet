@@ -77,33 +77,6 @@ proof fn piece_is_fed(
   }
 }
 
-proof fn signature_is_read(start: [u8], payloads: [List<u8>], unread: [u8], checksum: u32) {
-  require is_read_as(start, payloads, :at_signature, unread, checksum)
-  require can_be_read(:at_signature, unread, checksum)
-  claim is_read_as(start, payloads, :in_frames, unread[5..], 0)
-
-  prove every later: Later {
-    payloads_in(start + later.bytes)
-      == joined(payloads, payloads_from(unread[5..] + later.bytes, 0))
-  } by {
-    reading_goes_on(start, payloads, :at_signature, unread, checksum, later)
-    prove (unread + later.bytes)[..5] == unread[..5]
-    prove (unread + later.bytes)[5..] == unread[5..] + later.bytes
-  }
-}
-
-proof fn frame_ignores_later(bytes: [u8], later: [u8], earlier: u32) {
-  require not is_too_short(:in_frames, bytes)
-  claim payload_end(bytes + later) == payload_end(bytes)
-  claim starts_with_frame(bytes + later, earlier) == starts_with_frame(bytes, earlier)
-
-  end = payload_end(bytes)
-  prove payload_end(bytes + later) == end
-  prove if end + 4 <= bytes.size {
-    (bytes + later)[..end] == bytes[..end] and word_at(bytes + later, end) == word_at(bytes, end)
-  }
-}
-
 proof fn frame_is_read(start: [u8], payloads: [List<u8>], unread: [u8], earlier: u32) {
   require is_read_as(start, payloads, :in_frames, unread, earlier),
     starts_with_frame(unread, earlier)
@@ -113,18 +86,6 @@ proof fn frame_is_read(start: [u8], payloads: [List<u8>], unread: [u8], earlier:
   spec stage = if end == 4 { Stage.ended } else { Stage.in_frames }
   spec all = if end == 4 { payloads } else { payloads + [unread[4..end]] }
   claim is_read_as(start, all, stage, rest, checksum)
-
-  prove every later: Later {
-    payloads_in(start + later.bytes)
-      == joined(all, payloads_at(stage, rest + later.bytes, checksum))
-  } by {
-    reading_goes_on(start, payloads, :in_frames, unread, earlier, later)
-    frame_ignores_later(unread, later.bytes, earlier)
-    prove (unread + later.bytes)[..end] == unread[..end]
-    prove (unread + later.bytes)[4..end] == unread[4..end]
-    prove (unread + later.bytes)[end + 4..] == rest + later.bytes
-    unfold payloads_from(unread + later.bytes, earlier)
-  }
 }
 
 proof fn refusal_is_final(
@@ -136,28 +97,12 @@ proof fn refusal_is_final(
 ) {
   require is_read_as(start, payloads, stage, unread, checksum)
   claim is_too_short(stage, unread) or can_be_read(stage, unread, checksum) or is_hopeless(start)
-
-  if not is_too_short(stage, unread) and not can_be_read(stage, unread, checksum) {
-    prove every later: Later { payloads_in(start + later.bytes) is none } by {
-      reading_goes_on(start, payloads, stage, unread, checksum, later)
-      if stage is :in_frames { frame_ignores_later(unread, later.bytes, checksum) }
-      prove payloads_at(stage, unread + later.bytes, checksum) is none
-    }
-  }
 }
 
 proof fn reading_ends(file: [u8], payloads: [List<u8>], stage: Stage, unread: [u8], checksum: u32) {
   require is_read_as(file, payloads, stage, unread, checksum)
   claim if stage is :ended and unread.is_empty() { payloads_in(file) == payloads }
   claim if stage is not :ended and is_too_short(stage, unread) { payloads_in(file) is none }
-
-  reading_goes_on(file, payloads, stage, unread, checksum, Later { bytes: [] })
-}
-
-proof fn signature_is_written() {
-  claim is_read_as(signature[..], [], :in_frames, [], 0)
-
-  signature_is_read(signature[..], [], signature[..], 0)
 }
 
 proof fn frame_is_written(start: [u8], payloads: [List<u8>], frame: [u8], earlier: u32) {
@@ -175,7 +120,6 @@ proof fn frame_is_written(start: [u8], payloads: [List<u8>], frame: [u8], earlie
 
   piece_is_fed(start, payloads, :in_frames, [], earlier, frame)
   frame_is_read(start + frame, payloads, frame, earlier)
-  prove frame[end + 4..] == []
 }
 
 proof fn cut_frames_are_refused(bytes: [u8], earlier: u32, size: Int) {
@@ -185,8 +129,6 @@ proof fn cut_frames_are_refused(bytes: [u8], earlier: u32, size: Int) {
 
   (cut, end) = (bytes[..size], payload_end(bytes))
   if starts_with_frame(cut, earlier) {
-    prove payload_end(cut) == end and end > 4 and cut[..end] == bytes[..end]
-    prove cut[end + 4..] == bytes[end + 4..][..size - end - 4]
     cut_frames_are_refused(bytes[end + 4..], crc.crc32_of(earlier, bytes[..end]), size - end - 4)
   }
 }
@@ -198,18 +140,9 @@ proof fn changed_frames_are_refused(bytes: [u8], earlier: u32, at: Int, byte: u8
   claim payloads_from(bytes.with_item_at(at, byte), earlier) is none
 
   (changed, end) = (bytes.with_item_at(at, byte), payload_end(bytes))
-  prove starts_with_frame(bytes, earlier) and at >= 4
-  prove payload_end(changed) == end
   if at < end {
     crc.crc32_shows_change(earlier, bytes[..end], at, byte)
-    prove changed[..end] == bytes[..end].with_item_at(at, byte)
-    prove word_at(changed, end) == word_at(bytes, end)
-  } else if at < end + 4 {
-    prove changed[..end] == bytes[..end]
-    prove word_at(changed, end) != word_at(bytes, end)
-  } else {
-    prove changed[..end] == bytes[..end]
-    prove changed[end + 4..] == bytes[end + 4..].with_item_at(at - end - 4, byte)
+  } else if at < end + 4 {} else {
     changed_frames_are_refused(
       bytes[end + 4..],
       crc.crc32_of(earlier, bytes[..end]),

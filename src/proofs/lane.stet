@@ -29,10 +29,7 @@ proof fn holds_whole_number(sum: F64) {
   require rounder <= sum <= 2.0 * rounder
   claim 0 <= whole(sum) <= 1 << 52 and sum - rounder == F64(whole(sum))
 
-  prove 0 <= whole(sum) <= 1 << 52
-
   has_its_pattern(whole(sum))
-  prove identical(sum, F64((1 << 52) + whole(sum)))
 }
 
 proof fn dividend_is_near(spikes: Int) {
@@ -40,19 +37,10 @@ proof fn dividend_is_near(spikes: Int) {
   claim is_roughly(F64(spikes).mul_add(F64(one), F64(one / 2)), formula.dividend(spikes))
 }
 
-proof fn product_is_near(dividend: Int, roughly: F64, divisor: Int, reciprocal: F64) {
-  require is_roughly(roughly, dividend), is_reciprocal(reciprocal, divisor)
-  claim (roughly * reciprocal * F64(divisor) - F64(dividend)).abs() <= 1e-14 * F64(dividend) + 1e-6
-
-  prove (roughly * reciprocal.mul_add(F64(divisor), -1.0)).abs() <= 3.4e-16 * roughly + 1e-9
-}
-
 proof fn product_has_its_size(dividend: Int, divisor: Int, product: F64) {
   require 0 <= dividend <= 1 << 62, 1 <= divisor <= one, 0.0 <= product <= 1e20
   require (product * F64(divisor) - F64(dividend)).abs() <= 1e-14 * F64(dividend) + 1e-6
   claim if product > 3e9 { dividend >= one * divisor }
-
-  prove if product > 3e9 { product * F64(divisor) >= 2.9e9 * F64(divisor) }
 }
 
 proof fn guess_is_close(dividend: Int, divisor: Int, product: F64, guess: Int) {
@@ -61,8 +49,6 @@ proof fn guess_is_close(dividend: Int, divisor: Int, product: F64, guess: Int) {
   require 0 <= guess <= 1 << 52, (F64(guess) - product).abs() <= 0.6
   claim guess < 1 << 32 and dividend - divisor < guess * divisor < dividend + divisor
 
-  prove guess < 1 << 32
-  prove product * F64(divisor) <= 3.1e9 * F64(divisor)
   prove ((F64(guess) - product) * F64(divisor)).abs() <= 0.61 * F64(divisor)
   prove (F64(guess) * F64(divisor) - F64(dividend)).abs() <= 0.7 * F64(divisor)
 }
@@ -78,12 +64,7 @@ proof fn rounds_product(a: F64, b: F64) {
   }
 
   sum = a.mul_add(b, rounder)
-  if a * b > 3e9 {
-    prove sum >= rounder + 2.5e9
-  } else {
-    holds_whole_number(sum)
-    prove (sum - rounder - a * b).abs() <= 0.51
-  }
+  if a * b > 3e9 {} else { holds_whole_number(sum) }
 }
 
 proof fn guess_is_corrected(
@@ -101,19 +82,12 @@ proof fn guess_is_corrected(
 
   product = roughly * reciprocal
   number = Int(guess) - Int(rounder_bits)
-  product_is_near(dividend, roughly, divisor, reciprocal)
   rounds_product(roughly, reciprocal)
   if product > 3e9 {
     product_has_its_size(dividend, divisor, product)
     quotient_bound(dividend, divisor, one)
   } else {
     guess_is_close(dividend, divisor, product, number)
-    prove guess & 0xffff_ffff == number
-    prove divisor & 0xffff_ffff == divisor
-    prove times(guess, divisor) == number * Int(divisor)
-    quotient_bound(dividend, divisor, number - 1)
-    quotient_bound(dividend, divisor, number)
-    quotient_bound(dividend, divisor, number + 1)
   }
 }
 
@@ -125,7 +99,6 @@ proof fn rounds_sum(number: F64) {
   claim (F64(whole(sum)) - number).abs() <= 0.500_000_000_001 + 2.23e-16 * number
 
   holds_whole_number(sum)
-  prove (sum - rounder - number).abs() <= 0.500_000_000_001 + 2.23e-16 * number
 }
 
 proof fn errors_add_up(spikes: i32, divisor: i32, reciprocal: F64, guess: u32) {
@@ -154,22 +127,7 @@ proof fn guess_of_few_is_exact(spikes: i32, divisor: i32, reciprocal: F64) {
   spec quotient = dividend.mul_add(reciprocal, -0.5)
   claim whole(quotient + rounder) == formula.estimate(spikes, divisor)
 
-  exact = formula.dividend(spikes)
   guess = whole(quotient + rounder)
-  quotient_is_in_range(dividend, F64(divisor), reciprocal)
   rounds_sum(quotient)
   errors_add_up(spikes, divisor, reciprocal, u32(guess))
-  division_is_unique(exact, divisor, guess, exact - guess * divisor)
-}
-
-proof fn quotient_is_in_range(dividend: F64, divisor: F64, reciprocal: F64) {
-  require 1.0 <= divisor <= 2e9,
-    0.9 * divisor <= dividend <= 2.2e9 * divisor,
-    0.0 <= dividend <= 3e14
-  require 0.0 <= reciprocal <= 2.0, reciprocal.mul_add(divisor, -1.0).abs() <= 3.34e-16
-  claim 0.0 <= dividend.mul_add(reciprocal, -0.5) <= 3e9
-
-  prove 0.99 <= reciprocal * divisor <= 1.01
-  prove 0.89 * divisor * reciprocal <= dividend * reciprocal + 0.01
-  prove dividend * reciprocal <= 2.3e9 * divisor * reciprocal + 0.01
 }

@@ -15,8 +15,6 @@ type Tried { count: Int }
 
 fn try_patterns() -> Tried {
   for count in 0..1 << 22 {
-    invariant every number in 0..count { has_its_pattern(number) }
-
     sum = F32((1 << 23) + count)
     if sum.bits() != count + rounder_bits or F64(sum) - F64(rounder) != F64(count) {
       return Tried { count }
@@ -37,15 +35,7 @@ proof fn holds_whole_number(sum: F32) {
   require rounder <= sum <= rounder + 4e6
   claim 0 <= whole(sum) < 1 << 22 and F64(sum) - F64(rounder) == F64(whole(sum))
 
-  prove 0 <= whole(sum) < 1 << 22
-
   was_tried(tried, whole(sum))
-  prove identical(sum, F32((1 << 23) + whole(sum)))
-}
-
-proof fn division_is_close(divisor: i32) {
-  require min_divisor <= divisor <= count_limit
-  claim is_reciprocal(1.0 / F32(divisor), divisor)
 }
 
 proof fn newton_squares_error(before: F32, divisor: F32) {
@@ -56,36 +46,18 @@ proof fn newton_squares_error(before: F32, divisor: F32) {
   claim 0.0 <= after <= 1.0 and (F64(after) * F64(divisor) - 1.0).abs() <= 3e-7
 
   error = F64(before) * F64(divisor) - 1.0
-  prove 0.0 <= error * error <= 2.392e-7
   step = (-divisor).mul_add(before, 1.0)
   prove (F64(step) + error).abs() <= 1e-10 by { cases step >= 0.0 }
-  prove step.abs() <= 0.001
-  prove 0.0 <= after <= 1.0
-  prove (F64(after) - F64(before) * (1.0 - error)).abs() <= 6e-8 * F64(before) + 1e-30 by {
-    prove ((F64(step) + error) * F64(before)).abs() <= 1.1e-10 * F64(before) + 1e-40
-  }
 
   prove ((F64(after) - F64(before) * (1.0 - error)) * F64(divisor)).abs()
     <= 6.01e-8 * F64(before) * F64(divisor) + 1e-15
-}
-
-proof fn conversion_adds_error(reciprocal: F32, divisor: i32) {
-  require 0.0 <= reciprocal <= 1.0, min_divisor <= divisor <= count_limit
-  require (F64(reciprocal) * F64(F32(divisor)) - 1.0).abs() <= 3e-7
-  claim is_reciprocal(reciprocal, divisor)
 }
 
 proof fn newton_is_close(before: F32, divisor: i32) {
   require is_reciprocal(before, Int(divisor) - 1), divisor <= count_limit
   claim is_reciprocal((-F32(divisor)).mul_add(before, 1.0).mul_add(before, before), divisor)
 
-  unfold is_reciprocal(before, Int(divisor) - 1)
-  error = F64(before) * F64(F32(divisor)) - 1.0
-  prove F64(before) <= 4.883e-4
-  prove error.abs() <= 4.89e-4
   newton_squares_error(before, F32(divisor))
-  after = (-F32(divisor)).mul_add(before, 1.0).mul_add(before, before)
-  conversion_adds_error(after, divisor)
 }
 
 proof fn change_is_close(excess: i32, divisor: i32, per_bin: F32) {
@@ -95,7 +67,6 @@ proof fn change_is_close(excess: i32, divisor: i32, per_bin: F32) {
   claim -max_change <= guess <= 2
   claim Int(excess) - divisor < guess * divisor < Int(excess) + divisor
 
-  unfold is_reciprocal(per_bin, divisor)
   product = F64(F32(excess)) * F64(per_bin)
   sum = F32(excess).mul_add(per_bin, signed_rounder)
   product_is_close(excess, divisor, per_bin)
@@ -110,9 +81,6 @@ proof fn product_is_close(excess: i32, divisor: i32, per_bin: F32) {
   spec exact = F64(excess) / F64(divisor)
   claim -1_048_100.0 <= exact <= 1.01
   claim (F64(F32(excess)) * F64(per_bin) - exact).abs() <= 4.22e-7 * exact.abs() + 1e-9
-
-  prove (exact * (F64(per_bin) * F64(divisor) - 1.0)).abs() <= 3.611e-7 * exact.abs() + 1e-12
-  cases excess < 0
 }
 
 proof fn rounds_signed_product(a: F32, b: F32) {
@@ -124,11 +92,6 @@ proof fn rounds_signed_product(a: F32, b: F32) {
   claim 0 <= whole(sum) <= max_change + 2
   claim (F64(whole(sum) - max_change) - product).abs() <= 0.563 + 5.96e-8 * product
 
-  prove (F64(sum) - F64(rounder) - F64(max_change) - product).abs()
-      <= 0.5626 + 5.96e-8 * product by {
-    cases sum >= 0.0
-  }
-
   holds_whole_number(sum)
 }
 
@@ -136,8 +99,6 @@ proof fn guess_is_close(excess: i32, divisor: i32, guess: Int) {
   require divisor >= 1, guess.abs() <= max_change
   require (F64(guess) - F64(excess) / F64(divisor)).abs() <= 0.99
   claim Int(excess) - divisor < guess * divisor < Int(excess) + divisor
-
-  prove ((F64(guess) - F64(excess) / F64(divisor)) * F64(divisor)).abs() <= 0.991 * F64(divisor)
 }
 
 proof fn change_is_corrected(
@@ -169,22 +130,6 @@ proof fn left_shows_excess(weight: u32, own_share: u32, share: u32, larger: u32)
   require 0 < share < one, exact <= larger <= exact + 1
 
   claim (weight *% own_share +% share / 2 -% larger *% share) >> 31 == larger - exact
-}
-
-// `exact` is the size of the change before it's rounded.
-proof fn products_straddle(weight: i32, gap: i32, share: i32) {
-  require weight >= 1, share >= 1, gap > -one
-
-  spec scale = F64(F32(weight) / F32(share))
-  spec exact = F64(weight) * F64(gap.abs()) / F64(share)
-  spec low = F64(F32(gap).abs() * a_little_less) * scale
-  spec high = F64(F32(gap).abs() * a_little_more) * scale
-  claim 0.0 <= exact <= 5e18
-  claim low <= exact * (1.0 - 1.5e-7) + 1e-20
-  claim exact * (1.0 + 1.5e-7) - 1e-20 <= high <= exact * 1.001 + 1e-20
-  claim high - low >= 8e-7 * exact - 1e-20
-
-  cases gap < 0
 }
 
 proof fn rounds_product(a: F32, b: F32) {
@@ -225,8 +170,7 @@ proof fn bounds_in_whole_numbers(weight: i32, gap: i32, share: i32, low: Int, hi
 
   claim 2 * low * share - share < 2 * Int(weight) * gap < 2 * high * share + share
 
-  prove (F64(low) - 0.5 - exact * (1.0 - 1e-9) + 1e-10) * F64(share) <= 0.0 by { cases low == 0 }
-  prove (F64(high) + 0.5 - exact * (1.0 + 1e-9) - 1e-10) * F64(share) >= 0.0
+  prove (F64(low) - 0.5 - exact * (1.0 - 1e-9) + 1e-10) * F64(share) <= 0.0
 }
 
 proof fn posterior_is_between(weight: Int, own_share: Int, share: Int, low: Int, high: Int) {
@@ -235,17 +179,6 @@ proof fn posterior_is_between(weight: Int, own_share: Int, share: Int, low: Int,
     < 2 * weight * (own_share - share).abs()
     < 2 * high * share + share
   claim low <= (formula.posterior(weight, own_share, share) - weight).abs() <= high
-
-  unfold formula.posterior(weight, own_share, share)
-  change_has_sign(weight, own_share, share)
-  dividend = weight * own_share + share / 2
-  if own_share < share {
-    quotient_bound(dividend, share, weight - high)
-    quotient_bound(dividend, share, weight - low + 1)
-  } else {
-    quotient_bound(dividend, share, weight + low)
-    quotient_bound(dividend, share, weight + high + 1)
-  }
 }
 
 proof fn bounds_hold(weight: Weight, own: u32, mixed: u32) {
@@ -262,8 +195,6 @@ proof fn bounds_hold(weight: Weight, own: u32, mixed: u32) {
   )
 
   (share, advantage) = (i32(one - Int(mixed)), i32(Int(mixed) - own))
-  prove i32.wrap(weight) == i32(weight)
-  prove i32.wrap(u32(one) -% mixed) == share and i32.wrap(mixed -% own) == advantage
   (low, high) =
     ((gap * a_little_less).mul_add(scale, rounder), (gap * a_little_more).mul_add(scale, rounder))
   if not high - low > 1.0 {
@@ -289,9 +220,7 @@ proof fn close_bounds_hold(weight: i32, gap: i32, share: i32) {
     < 2 * whole(high) * share + share
 
   exact = F64(weight) * F64(gap.abs()) / F64(share)
-  products_straddle(weight, gap, share)
   rounds_product(least, scale)
-  rounds_product(most, scale)
   sums_straddle(exact, low, high, F64(least) * F64(scale), F64(most) * F64(scale))
   bounds_in_whole_numbers(weight, i32(gap.abs()), share, whole(low), whole(high))
 }

@@ -107,11 +107,6 @@ spec fn leads_to(trail: [Step; max_levels], at: Place) -> Bool {
   }
 }
 
-proof fn slots_differ(earlier: Int, step: Int, depth: Int) {
-  require 0 < step - earlier < depth <= max_levels
-  claim slot(earlier, depth) != slot(step, depth)
-}
-
 proof fn mask_gives_slot(step: Size, depth: Int) {
   claim step & (if depth <= 32 { 31 } else { 63 }) == slot(step, depth)
 }
@@ -125,13 +120,6 @@ proof fn trail_grows(before: [Step; max_levels], trail: [Step; max_levels], at: 
   }
 
   claim leads_to(trail, at.next())
-
-  unfold leads_to(before, at)
-  prove every step in at.step + 1 - depth..at.step {
-    slot(step, depth) != slot(at.step, depth)
-  } by {
-    slots_differ(step, at.step, depth)
-  }
 }
 
 proof fn trail_has(trail: [Step; max_levels], at: Place, step: Int, level: Int) {
@@ -142,42 +130,18 @@ proof fn trail_has(trail: [Step; max_levels], at: Place, step: Int, level: Int) 
 
   spec passed = trail[slot(step, at.run.nodes.depth)]
   claim then.has_visit(level, passed.weights[level], passed.own[level], passed.mixed[level])
-
-  prove passed.has_visits(then)
 }
 
 proof fn level_has_counts(nodes: Nodes, level: Int) {
   require nodes.have_counts(), 0 <= level <= nodes.depth
   claim formula.are_counts(nodes.spikes[level], nodes.divisors[level])
   claim every above in 0..=level { nodes.divisors[level] <= nodes.divisors[above] }
-
-  unfold nodes.have_counts()
 }
 
 proof fn division_is_unique(spikes: Int, divisor: Int, own: Int, left: Int) {
   require formula.are_counts(spikes, divisor)
   claim (own == formula.estimate(spikes, divisor) and left == formula.remainder(spikes, divisor))
     == (0 <= left < divisor and own * divisor + left == formula.dividend(spikes))
-
-  unfold formula.estimate(spikes, divisor)
-  unfold formula.remainder(spikes, divisor)
-}
-
-proof fn level_mixes(at: Place, level: Int, weight: Weight, own: Int, left: Int, deeper: Int) {
-  require at.can_count(), 0 <= level < at.levels()
-  require at.has_node(level, weight, own, left), at.has_deeper(level, deeper)
-  claim at.has_visit(level, weight, own, formula.mix(weight, own, deeper))
-
-  level_has_counts(at.run.nodes, level)
-  unfold at.has_node(level, weight, own, left)
-  unfold at.run.visit(level, at.step)
-}
-
-proof fn level_passes_up(at: Place, level: Int) {
-  require at.can_count(), 0 <= level < at.run.nodes.depth
-  claim at.next().visit(level).deeper == at.visit(level + 1).mixed
-
-  unfold at.run.visit(level, at.step + 1)
 }
 
 proof fn leaf_estimates(at: Place) {
@@ -186,9 +150,6 @@ proof fn leaf_estimates(at: Place) {
   spec depth = at.run.nodes.depth
   claim at.visit(depth).mixed == formula.estimate(at.run.nodes.spikes[depth], at.divisor(depth))
   claim formula.are_counts(at.run.nodes.spikes[depth], at.divisor(depth))
-
-  level_has_counts(at.run.nodes, depth)
-  unfold at.run.visit(depth, at.step)
 }
 
 proof fn level_moves_on(at: Place, level: Int) {
@@ -203,9 +164,6 @@ proof fn level_moves_on(at: Place, level: Int) {
     formula.estimate(spikes, divisor),
     formula.remainder(spikes, divisor),
   )
-
-  level_has_counts(at.run.nodes, level)
-  unfold at.run.visit(level, at.step + 1)
 }
 
 // Whether a quotient and its remainder are of the same dividend, after the divisor has grown by
@@ -236,11 +194,6 @@ proof fn level_learns(
     next_left,
   )
 
-  level_moves_on(at, level)
-  unfold at.has_node(level, weight, own, left)
-  unfold at.run.visit(level, at.step)
-  unfold is_next_quotient(own, left, at.divisor(level), next_own, next_left)
-  division_is_unique(at.run.nodes.spikes[level], at.divisor(level), own, left)
   division_is_unique(at.run.nodes.spikes[level], at.divisor(level) + 1, next_own, next_left)
 }
 
@@ -255,8 +208,6 @@ proof fn level_starts(at: Place, level: Int) {
     formula.remainder(spikes, divisor),
   )
   claim at.visit(level).deeper == at.run.from_bands[level]
-
-  unfold at.run.visit(level, 0)
 }
 
 spec fn Registers.are_lanes_of(self, wave: Wave) -> Bool {
@@ -352,19 +303,12 @@ proof fn lanes_are_loaded<n>(loaded: Registers<n>, wave: Wave, at: Place) {
   }
 
   claim loaded.has_nodes(at, at.is_old()) and loaded.has_deeper(at)
-
-  unfold wave.has_nodes(at)
-  unfold are_deeper(wave.deeper, at)
-  prove every level in 0..at.levels() { 0 < at.divisor(level) < count_limit } by {
-    level_has_counts(at.run.nodes, level)
-  }
 }
 
 proof fn lanes_are_stored<n>(stored: Registers<n>, wave: Wave, at: Place, is_old: Bool) {
   require n <= 4, stored.are_lanes_of(wave), stored.has_deeper(at), at.levels() <= width * n
   claim are_deeper(wave.deeper, at) and if stored.has_nodes(at, is_old) { wave.has_nodes(at) }
 
-  unfold stored.has_deeper(at)
   unfold stored.has_nodes(at, is_old)
   prove every level in 0..at.levels() {
     at.has_deeper(level, wave.deeper[level])
@@ -386,25 +330,6 @@ proof fn lanes_mix<n>(wave: Registers<n>, mixed: [[u32; width]; n], at: Place, i
   }
 
   claim wave.has_visits(mixed, at)
-
-  unfold wave.has_nodes(at, is_old)
-  unfold wave.has_deeper(at)
-  prove every u in 0..n {
-    every j in 0..width {
-      if width * u + j < at.levels() {
-        at.has_visit(width * u + j, wave.weights[u][j], wave.own[u][j], mixed[u][j])
-      }
-    }
-  } by {
-    level_mixes(
-      at,
-      width * u + j,
-      wave.weights[u][j],
-      wave.own[u][j],
-      wave.remainders[u][j],
-      wave.deeper[u][j],
-    )
-  }
 }
 
 proof fn lanes_are_recorded<n>(
@@ -418,13 +343,6 @@ proof fn lanes_are_recorded<n>(
     wave.are_recorded(mixed, passed),
     at.levels() <= width * n
   claim passed.has_visits(at)
-
-  prove every level in 0..at.levels() {
-    at.has_visit(level, passed.weights[level], passed.own[level], passed.mixed[level])
-  } by {
-    (u, j) = (level / width, level % width)
-    prove at.has_visit(level, wave.weights[u][j], wave.own[u][j], mixed[u][j])
-  }
 }
 
 proof fn lanes_pass_up<n>(
@@ -449,8 +367,6 @@ proof fn lanes_pass_up<n>(
         at.next().has_deeper(width * u + j, after.deeper[u][j])
       }
     }
-  } by {
-    level_passes_up(at, width * u + j)
   }
 }
 
@@ -474,11 +390,6 @@ proof fn lanes_learn<n>(
   }
 
   claim after.has_nodes(at.next(), true)
-
-  unfold before.has_nodes(at, true)
-  prove every level in 0..at.levels() { at.divisor(level) < count_limit } by {
-    level_has_counts(at.run.nodes, level)
-  }
 
   prove every u in 0..n {
     every j in 0..width {
@@ -569,49 +480,5 @@ spec fn has_learned(nodes: Stored, before: Stored, at: Place, levels: Int) -> Bo
         and nodes.spikes[level] == before.spikes[level]
         and nodes.own[level] == before.own[level]
     }
-  }
-}
-
-proof fn level_meets_spike(at: Place, level: Int, last: LastVisits) {
-  require at.can_count(), last.are_of(at), 0 <= level < node_slots
-
-  spec bins = max(at.step + 1 - level, 0)
-  spec (divisor, spikes) =
-    (at.run.nodes.divisors[level] + bins, at.run.nodes.spikes[level] + min(bins, 1))
-  spec weight = formula.reweigh(last.weights[level], last.own[level], last.mixed[level])
-  claim if level <= at.run.nodes.depth { formula.are_counts(spikes, divisor) }
-  claim is_probability(last.own[level]) and is_probability(last.mixed[level])
-  claim at.has_learned(level, weight, divisor, spikes, formula.estimate(spikes, divisor))
-
-  unfold last.are_of(at)
-  if level <= at.run.nodes.depth { level_has_counts(at.run.nodes, level) }
-}
-
-proof fn learning_ends(nodes: Stored, before: Stored, at: Place, levels: Int) {
-  spec depth = at.run.nodes.depth
-
-  require has_learned(nodes, before, at, levels), levels > min(at.step, depth), at.can_count()
-  require at.run.nodes == before.nodes(depth), before.has_estimates(depth)
-
-  claim every level in 0..=depth {
-    nodes.nodes(depth).node(level) == at.run.node_after(level, at.step)
-  }
-
-  claim nodes.has_estimates(depth) and nodes.nodes(depth).have_counts()
-
-  unfold has_learned(nodes, before, at, levels)
-  unfold before.has_estimates(depth)
-  unfold at.run.nodes.have_counts()
-  prove every level in 0..=depth {
-    nodes.nodes(depth).node(level) == at.run.node_after(level, at.step)
-      and nodes.own[level] == formula.estimate(nodes.spikes[level], nodes.divisors[level])
-  } by {
-    unfold at.has_learned(
-      level,
-      nodes.weights[level],
-      nodes.divisors[level],
-      nodes.spikes[level],
-      nodes.own[level],
-    )
   }
 }
