@@ -27,6 +27,7 @@
 - A recording may have no cells, and a cell no bins or no spikes. A figure that would divide by zero
   is shown as a dash.
 - A file with anything after its end is refused, so two compressed files can't be joined.
+- A file with several faults is refused for the earliest.
 - An existing output is replaced without asking. It has to be a file or /dev/null, since a pipe
   couldn't take back half of a refused file. An input may be a pipe.
 - The same seed gives the same spikes, and asking for more cells or more time only adds to them.
