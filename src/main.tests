@@ -1,7 +1,7 @@
 // These tests run the real main on a simulated machine.
 import server/scenarios {
   CommandResult, check_all_or_nothing, check_concurrent, read_file, read_file_bytes, run_command,
-  write_file,
+  start_command, write_file,
 }
 
 const recording = "cell pairs 100\n10\n12\n30\n32\n50\n52\n70\n72\n90\n92\ncell quiet 40\n"
@@ -78,6 +78,15 @@ test "a mistake in a recording is reported, and leaves the old output alone" wit
     expect run_command("compress bad -o old")
       == failure(1, "line 3: each spike has to be in a later bin than the one before")
     expect read_file("old") == "keep me"
+  })
+}
+
+test "a reader that leaves the report unread doesn't make compress fail" with scenarios {
+  with_tool(() => {
+    command = start_command("compress in -o old")
+    command.close_output()
+    expect command.wait_for_exit(1s) == 0 and command.stderr() == ""
+    expect read_file_bytes("old") == compressed_recording()
   })
 }
 

@@ -12,3 +12,13 @@ head -c 50 packed | "$PROGRAM" decompress /dev/stdin -o cut 2> err || code=$?
 test "$code" = 1
 grep -q 'cut short' err
 test "$(ls -A | tr '\n' ' ')" = "err in out packed "
+
+# A report that can't be written is a failure, so the old output has to stay.
+if [ -c /dev/full ]; then
+  echo "keep me" > old
+  code=0
+  "$PROGRAM" compress in -o old > /dev/full 2> err || code=$?
+  test "$code" = 2
+  grep -q 'the disk is full' err
+  echo "keep me" | cmp - old
+fi
