@@ -120,6 +120,9 @@ fn complain(exit_code: u8, message: Str) -> u8 {
 }
 
 fn main() -> u8 {
+  // Nothing fails once the output has been saved, since it's too late to keep the old one.
+  claim if io.save_with returned _ { result == 0 }
+
   command = cli.read<Command>("spikes") catch e { return cli.report(e) }
   run(command) catch failure {
     return match failure {
