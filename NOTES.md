@@ -30,4 +30,6 @@
 - A file with several faults is refused for the earliest.
 - An existing output is replaced without asking. It has to be a file or /dev/null, since a pipe
   couldn't take back half of a refused file. An input may be a pipe.
+- The report is printed before the file is saved, so it only stands if the exit code is 0. If it
+  can't be written, nothing is saved. But its reader may leave early, as `head` does.
 - The same seed gives the same spikes, and asking for more cells or more time only adds to them.

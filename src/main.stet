@@ -54,19 +54,23 @@ fn simulate_cells(output: Path, options: Simulate) {
   })
 }
 
+// The report is printed within the save, so that a failure to print it keeps the old output.
 fn compress(input: Path, output: Path, depth: Depth) {
   claim before io.save_with(saved, _, _) { io.is_same_file(input, saved) returned false }
 
   if io.is_same_file(input, output) { fail OutputIsInput {} }
-  var reader: io.Reader? = io.reader(input), summaries = List<archive.Summary>()
+  var reader: io.Reader? = io.reader(input)
   io.save_with(output, write => {
     var compressor = archive.Compressor(depth)
     lines = reader.take() else panic("a file is filled only once")
     lines.each_line(train_text.max_line_size, line => compressor.add_line(line, write))
-    summaries = compressor.finish(write)
+    print_report(report(compressor.finish(write), depth))
   })
+}
 
-  io.write_stdout(report(summaries, depth))
+// A reader that leaves early, as `head` does, has had all that it wants.
+fn print_report(text: Str) {
+  io.write_stdout(text) catch io.Error { reason: :closed, .. } {}
 }
 
 // The output only appears if the whole input is accepted, since a failure abandons the save.
