@@ -24,6 +24,10 @@ expect_capped "one long cell" 24 0
 "$PROGRAM" simulate -o long --cells 450 --seconds 260
 expect_capped "many cells" 24 16
 
+noise 30000 5 > short
+noise 150000 5 > long
+expect_capped "very many short cells" 24 32
+
 # On one core, so that it doesn't matter whether two trees are at their largest together.
 export STET_CORES=1
 
