@@ -24,6 +24,36 @@ expect_capped "one long cell" 24 0
 "$PROGRAM" simulate -o long --cells 450 --seconds 260
 expect_capped "many cells" 24 16
 
+# A recording only grows by its lines, so each kind is repeated until even a few bytes that were
+# kept for each would show. The longest names make the widest report.
+repeat() { yes "$2" | head -n "$1"; }
+
+repeat 30000 "cell empty 0" > short
+repeat 1000000 "cell empty 0" > long
+expect_capped "cells with no bins" 24 32
+
+repeat 30000 "cell $(printf %0255d 0) 1" > short
+repeat 100000 "cell $(printf %0255d 0) 1" > long
+expect_capped "cells with the longest names" 32 32
+
+{ echo "cell busy 1000000"; seq 0 999999; } > short
+cat short short short short > long
+expect_capped "a spike in every bin" 32 0
+
+repeat 30000 "# a comment, and a blank line
+" > short
+repeat 2000000 "# a comment, and a blank line
+" > long
+short=$(peak compress short -o short.spk)
+long=$(peak compress long -o long.spk)
+compare "compressing skipped lines" "$short" "$long" 24
+
+short=$(peak simulate -o /dev/null)
+long=$(peak simulate -o /dev/null --cells 200000 --seconds 1)
+compare "simulating more cells" "$short" "$long" 24
+long=$(peak simulate -o /dev/null --seconds 20000)
+compare "simulating more time" "$short" "$long" 24
+
 noise 30000 5 > short
 noise 150000 5 > long
 expect_capped "very many short cells" 24 32
