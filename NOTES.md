@@ -4,8 +4,8 @@
 - Does "actual bits per spike" include the file's names and checksums? We count only the bytes that
   the arithmetic coder wrote for the cell, since the rest says nothing about the neuron.
 - Does "capped memory" cover just the tree, or the whole run? We take it to mean the whole run, so
-  no command holds more than a fixed batch of a spike train or a file in memory. Only the report
-  grows, by a row for each cell. The cap depends on the machine, since each core may hold a tree.
+  no command holds more than a fixed batch of a spike train, a file or the report in memory. The
+  cap depends on the machine, since each core may hold a tree.
 
 ## Rules that must always hold
 1. Decompressing gives me back every spike in its exact bin, and no spike that wasn't there.
@@ -30,6 +30,7 @@
 - A file with several faults is refused for the earliest.
 - An existing output is replaced without asking. It has to be a file or /dev/null, since a pipe
   couldn't take back half of a refused file. An input may be a pipe.
+- The report starts a new table, with its own headings, after every 10,000 cells.
 - The report is printed before the file is saved, so it only stands if the exit code is 0. If it
   can't be written, nothing is saved. But its reader may leave early, as `head` does.
 - The same seed gives the same spikes, and asking for more cells or more time only adds to them.

@@ -30,6 +30,9 @@ spec fn fits_block(spikes: BitSet) -> Bool {
 // What a cell's train held, and what it took to code.
 pub data Summary { cell: Cell, spikes: Size = 0, code_bytes: Size = 0, filled_tree: Bool = false }
 
+// What the compressor passes on: the file's next bytes, or the summary of a cell that's finished.
+pub type Output = bytes(List<u8>) | summary(Summary)
+
 // A cell's train, of which the bins before `collected` have gone into batches, and those before
 // `coded` have been coded.
 type Train { cell: Cell, predictor: Predictor, collected: Size = 0, coded: Size = 0 }
@@ -79,7 +82,6 @@ pub type Compressor {
   spikes: BitSet = BitSet(),
   batch: List<Packing> = [],
   frames_in_batch: Size = 0,
-  summaries: List<Summary> = [],
 }
   // However long the recording, it holds one batch of frames, and one block that's being collected.
   claim @batch.sum(part => part.frames()) <= @frames_in_batch <= @batch_frames
@@ -94,13 +96,13 @@ pub fn Compressor.new(
   Compressor { depth, batch_frames }
 }
 
-// Takes the next line of the recording, and passes on any of the file that it completes.
-pub fn Compressor.add_line<E>(edit self, text: [u8], write: fn([u8]) fails E) {
+// Takes the next line of the recording, and passes on any output that it completes.
+pub fn Compressor.add_line<E>(edit self, text: [u8], emit: fn(Output) fails E) {
   line = @parser.parse(text) else return
   match line {
     :cell(cell) => {
-      @close_cell(write)
-      @make_room(write)
+      @close_cell(emit)
+      @make_room(emit)
       @batch.push(Packing {
         train: Train(cell, @depth),
         summary: Summary { cell },
@@ -110,46 +112,45 @@ pub fn Compressor.add_line<E>(edit self, text: [u8], write: fn([u8]) fails E) {
       @frames_in_batch += 1
     }
     :spike(bin) => {
-      while bin - @block_start() >= block.max_bins { @close_block(write) }
+      while bin - @block_start() >= block.max_bins { @close_block(emit) }
       @spikes.add(bin - @block_start())
     }
   }
 }
 
-// Passes on the rest of the file.
-pub fn Compressor.finish<E>(take self, write: fn([u8]) fails E) -> List<Summary> {
-  @close_cell(write)
-  @write_batch(write)
-  write(@file.finish())
-  take @summaries
+// Passes on the rest of the output.
+pub fn Compressor.finish<E>(take self, emit: fn(Output) fails E) {
+  @close_cell(emit)
+  @write_batch(emit)
+  emit(:bytes(@file.finish()))
 }
 
 fn Compressor.block_start(self) -> Size {
   @batch.last()?.train.collected else panic("the parser lets no spike come outside a cell")
 }
 
-fn Compressor.close_cell<E>(edit self, write: fn([u8]) fails E) {
-  while @batch.last() is some(open) and not open.train.is_collected() { @close_block(write) }
+fn Compressor.close_cell<E>(edit self, emit: fn(Output) fails E) {
+  while @batch.last() is some(open) and not open.train.is_collected() { @close_block(emit) }
 }
 
-fn Compressor.close_block<E>(edit self, write: fn([u8]) fails E) {
+fn Compressor.close_block<E>(edit self, emit: fn(Output) fails E) {
   claim if succeeds { @frames_in_batch > 0 }
 
-  @make_room(write)
+  @make_room(emit)
   edit open = @batch[@batch.size - 1]
   open.blocks.push(replace(edit @spikes, BitSet()))
   open.train.collected += open.train.block_bins(open.train.collected)
   @frames_in_batch += 1
 }
 
-fn Compressor.make_room<E>(edit self, write: fn([u8]) fails E) {
+fn Compressor.make_room<E>(edit self, emit: fn(Output) fails E) {
   claim if succeeds { @frames_in_batch < @batch_frames }
 
-  if @frames_in_batch >= @batch_frames { @write_batch(write) }
+  if @frames_in_batch >= @batch_frames { @write_batch(emit) }
 }
 
 // A cell with more blocks to come stays for the next batch.
-fn Compressor.write_batch<E>(edit self, write: fn([u8]) fails E) {
+fn Compressor.write_batch<E>(edit self, emit: fn(Output) fails E) {
   claim @frames_in_batch == 0
 
   var batch = @batch.take()
@@ -157,9 +158,9 @@ fn Compressor.write_batch<E>(edit self, write: fn([u8]) fails E) {
   batch.parallel_each((_, edit part) => part.code())
   for part in take batch {
     for payload in part.payloads { @file.put(payload) }
-    write(@file.take_output())
+    emit(:bytes(@file.take_output()))
     if part.train.is_collected() {
-      @summaries.push(part.summary)
+      emit(:summary(part.summary))
     } else {
       @batch = [Packing { train: take part.train, summary: part.summary, payloads: [] }]
     }

@@ -5,9 +5,18 @@ fn compress(
   depth: Depth,
   batch_frames: BatchFrames = default_batch_frames,
 ) -> (List<u8>, List<Summary>) {
-  var compressor = Compressor(depth, batch_frames), file = List<u8>()
-  for line in text.split('\n') { compressor.add_line(line, bytes => file.extend(bytes)) }
-  summaries = compressor.finish(bytes => file.extend(bytes))
+  var compressor = Compressor(depth, batch_frames), outputs = List<Output>()
+  for line in text.split('\n') { compressor.add_line(line, output => outputs.push(output)) }
+  compressor.finish(output => outputs.push(output))
+
+  var file = List<u8>(), summaries = List<Summary>()
+  for output in outputs {
+    match output {
+      :bytes(bytes) => file.extend(bytes)
+      :summary(summary) => summaries.push(summary)
+    }
+  }
+
   (file, summaries)
 }
 

@@ -5,7 +5,7 @@ import system
 import ./archive
 import ./context_tree { Depth }
 import ./frames
-import ./report { report }
+import ./report { Report }
 import ./retina
 import ./train_text
 
@@ -61,11 +61,22 @@ fn compress(input: Path, output: Path, depth: Depth) {
   if io.is_same_file(input, output) { fail OutputIsInput {} }
   var reader: io.Reader? = io.reader(input)
   io.save_with(output, write => {
-    var compressor = archive.Compressor(depth)
+    var compressor = archive.Compressor(depth), report = Report(depth)
     lines = reader.take() else panic("a file is filled only once")
-    lines.each_line(train_text.max_line_size, line => compressor.add_line(line, write))
-    print_report(report(compressor.finish(write), depth))
+    lines.each_line(train_text.max_line_size, line => {
+      compressor.add_line(line, next => deliver(next, edit report, write))
+    })
+
+    compressor.finish(next => deliver(next, edit report, write))
+    print_report(report.finish())
   })
+}
+
+fn deliver(output: archive.Output, edit report: Report, write: fn([u8]) fails io.Error) {
+  match output {
+    :bytes(bytes) => write(bytes)
+    :summary(summary) => report.add(summary, print_report)
+  }
 }
 
 // A reader that leaves early, as `head` does, has had all that it wants.

@@ -7,7 +7,25 @@ import ./train_text { bins_per_second }
 
 const headings: List<Text> = ["cell", "bins", "spikes", "Hz", "rate only", "actual", "saved"]
 
-pub fn report(summaries: [Summary], depth: Depth) -> Text {
+// A table has to be held whole to line up its columns, so more cells than this start another.
+const max_rows = 10_000
+
+// `summaries` are those of the table that hasn't been printed yet.
+pub type Report { depth: Depth, summaries: List<Summary> = [] }
+  claim @summaries.size <= max_rows
+
+pub fn Report.new(depth: Depth) -> Report { Report { depth } }
+
+// Takes the next cell, and passes on any table that's complete.
+pub fn Report.add<E>(edit self, take summary: Summary, print: fn(Str) fails E) {
+  if @summaries.size == max_rows { print("{table_of(@summaries.take(), @depth)}\n") }
+  @summaries.push(summary)
+}
+
+// Returns the last table.
+pub fn Report.finish(take self) -> Text { table_of(@summaries, @depth) }
+
+fn table_of(summaries: [Summary], depth: Depth) -> Text {
   var text = "Bits per spike, from the firing rate only, and with {depth.with_noun("bin", "bins")} of history:\n\n"
   alignments =
     List.filled_by(headings.size, at => if at == 0 { unicode.Align.left } else { :right })

@@ -4,6 +4,12 @@ fn summary(bins: Size, spikes: Size, code_bytes: Size) -> Summary {
   Summary { cell: Cell { name: "a", bins }, spikes, code_bytes }
 }
 
+fn report(summaries: [Summary], depth: Depth) -> Text {
+  var tables = Report(depth), text = ""
+  for cell in summaries { tables.add(cell, printed => text.add(printed)) }
+  text + tables.finish()
+}
+
 test "rows, worked by hand" {
   // At even odds each bin costs a bit, and there are two bins to a spike.
   expect row(summary(2000, 1000, 25)) == ["a", "2,000", "1,000", "500.0", "2.000", "0.200", "90.0%"]
@@ -28,4 +34,15 @@ test "the report says when a tree filled up" {
     The tree for a filled up, and took no new contexts after that.
 
     """
+}
+
+test "each cell has one row, in order, however many tables that takes" {
+  (cells, tables) = each((0, 1), (10_000, 1), (10_001, 2), (20_001, 3))
+  text = report(List.filled_by(cells, bins => summary(bins, 0, 0)), 8)
+  lines = text.lines()
+  expect lines.count(line => line.starts_with("cell ")) == tables
+
+  rows = lines.filter(line => line.starts_with("a "))
+  expect rows.size == cells
+  for bins, line in rows { expect line.words().list()[1] == bins.with_commas() }
 }

@@ -13,7 +13,7 @@ late_spikes() {
   }'
 }
 
-# The cap depends on the number of cores. A batch is 256 blocks.
+# The cap depends on the number of cores. A batch is 256 blocks, and `short` has to fill one.
 export STET_CORES=2
 
 late_spikes 270 > short
@@ -34,11 +34,11 @@ expect_capped "cells with no bins" 24 32
 
 repeat 30000 "cell $(printf %0255d 0) 1" > short
 repeat 100000 "cell $(printf %0255d 0) 1" > long
-expect_capped "cells with the longest names" 32 32
+expect_capped "cells with the longest names" 24 32
 
-{ echo "cell busy 1000000"; seq 0 999999; } > short
-cat short short short short > long
-expect_capped "a spike in every bin" 32 0
+for _ in $(seq 130); do echo "cell busy 15000"; seq 0 14999; done > short
+cat short short short > long
+expect_capped "a spike in every bin" 24 0
 
 repeat 30000 "# a comment, and a blank line
 " > short
