@@ -86,6 +86,7 @@ fn Receiver.finish(take self, spikes_checksum: u32) -> List<Offset> {
 // `spikes` has to be in rising order, with each one inside the block.
 pub fn encode(edit predictor: Predictor, bins: BinCount, spikes: [Offset]) -> Block {
   claim result.code.size <= max_code_size
+  claim last Sender.finish returned block and result == block
   claim before Sender.finish(sender) {
     sender.spikes == spikes and sender.bins == bins and sender.is_done()
   }
@@ -137,6 +138,8 @@ const forecast_margin = 0.98
 
 // `predictor` has to be as the encoder's was at the start of this block.
 pub fn decode(edit predictor: Predictor, bins: BinCount, block: Block) -> List<Offset> {
+  claim if fails { Receiver.finish failed WrongSpikes }
+  claim if succeeds { last Receiver.finish returned spikes and result == spikes }
   claim before Receiver.finish(receiver, expected) {
     receiver.decoder.code == block.code
       and receiver.bins == bins
