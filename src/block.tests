@@ -82,3 +82,19 @@ test "a changed code, or the wrong tree, is noticed" {
   var receiver = Predictor(depth, max_bins)
   expect decode(edit receiver, 100, Block { ..block, code }) fails WrongSpikes {}
 }
+
+// A wrong code gives the quick tree wrong forecasts too, and may fill it.
+test "a code with any byte changed is refused, or still gives the same spikes" (
+  depth: Depth,
+  spare_nodes: u16,
+  seed: u8,
+  byte: u8,
+) {
+  var rng = random.new(seed), sender = Predictor(depth, max_bins, Int(spare_nodes) + 1)
+  var receiver = copy sender
+  spikes = offsets(List.filled_by(2000, _ => rng.chance(0.05)))
+  var block = encode(edit sender, 2000, spikes)
+  block.code[rng.below(block.code.size)] = byte
+  decoded = decode(edit receiver, 2000, block) catch _ { return }
+  expect decoded == spikes
+}

@@ -51,3 +51,13 @@ test "any cell reads back from its line" (cell: Cell) {
   Line.cell(cell).add_to(edit text)
   expect parser.parse(text) == Line.cell(cell)
 }
+
+test "a cell's spikes are kept just when they rise and are inside it" (bins: u8, drawn: List<u8>) {
+  spikes = each(drawn, drawn.sorted(), Set.of(drawn.filter(bin => bin < bins)).keys().sorted())
+  text = "cell a {bins}\n" + spikes.map(bin => "{bin}\n").join("")
+  if spikes.is_sorted() and Set.of(spikes).size == spikes.size and spikes.all(bin => bin < bins) {
+    expect reprint(text) == text
+  } else {
+    expect reprint(text) fails InvalidLine { .. }
+  }
+}
