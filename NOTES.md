@@ -2,7 +2,11 @@
 
 ## Open questions
 - Does "actual bits per spike" include the file's names and checksums? We count only the bytes that
-  the arithmetic coder wrote for the cell, since the rest says nothing about the neuron.
+  the arithmetic coder wrote for the cell, since the rest says nothing about the neuron. It matters
+  for a very sparse cell: at 0.01 Hz, the report says 19 bits a spike and the file takes 57.
+- Should Ctrl-C clean up? A command that's killed leaves the old output alone, but what it had
+  written stays in a hidden `.NAME.….saving~` beside it, until that output is next saved. Catching
+  the signal would remove it, but Ctrl-C would then wait for the batch that's being coded.
 - Does "capped memory" cover just the tree, or the whole run? We take it to mean the whole run, so
   no command holds more than a fixed batch of a spike train, a file or the report in memory. The
   cap depends on the machine, since each core may hold a tree.
