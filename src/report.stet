@@ -67,7 +67,9 @@ fn outcome_bits(times: Int, bins: Size) -> F64 {
   if times == 0 { 0.0 } else { F64(times) * (F64(bins) / F64(times)).log2() }
 }
 
-// A silent cell has no cost per spike, and shows a dash.
+// A silent cell has no cost per spike, and shows a dash. A figure that rounds to zero has no sign.
 fn ratio(amount: F64, per: F64, places: Int, unit: Str = "") -> Text {
-  if per == 0.0 { "-" } else { "{(amount / per).to_fixed(places)}{unit}" }
+  if per == 0.0 { return "-" }
+  figure = (amount / per).to_fixed(places)
+  if figure.to_float() == 0.0 { "{figure.trim_prefix("-")}{unit}" } else { "{figure}{unit}" }
 }

@@ -24,6 +24,12 @@ test "a figure that would divide by zero is a dash" {
   expect row(summary(8, 8, 1)) == ["a", "8", "8", "1000.0", "0.000", "1.000", "-"]
 }
 
+test "a loss that rounds to zero has no sign" {
+  // The rate alone costs 10,000 bytes.
+  (code_bytes, saved) = each((9996, "0.0%"), (10_000, "0.0%"), (10_004, "0.0%"), (10_006, "-0.1%"))
+  expect row(summary(80_000, 40_000, code_bytes)).last() == saved
+}
+
 test "the report says when a tree filled up" {
   expect report([Summary { ..summary(4, 2, 1), filled_tree: true }], 1) == """
     Bits per spike, from the firing rate only, and with 1 bin of history:
