@@ -125,6 +125,48 @@ test "an impossible header is refused" {
   expect decompress(framed([payload])) fails Malformed.bad_header
 }
 
+fn wide_header(first: u8, micros: u32, name: Str) -> List<u8> {
+  concat([header(first, 0, ""), micros.le_bytes(), name])
+}
+
+test "a header has a width only if it isn't 1 ms" {
+  expect compress("cell a 0 1ms\ncell b 0 4ms", 8).0
+    == framed([header(8, 0, "a"), wide_header(136, 4000, "b")])
+}
+
+test "a header with an impossible width is refused" {
+  payload = each(
+    header(136, 0, "a"),
+    wide_header(136, 9, "a"),
+    wide_header(136, 1000, "a"),
+    wide_header(136, 1_000_001, "a"),
+    wide_header(136, 4000, ""),
+    wide_header(128 + 65, 4000, "a"),
+  )
+
+  expect decompress(framed([payload])) fails Malformed.bad_header
+}
+
+test "each cell's width comes back, and changes no prediction" (
+  cells: List<(Width, List<Bool>)>,
+  depth: Depth,
+  batch_frames: SmallBatch,
+) {
+  var text = ""
+  for (bin_width, bins) in cells {
+    (first_line, some(spikes)) = recording([bins]).cut('\n') else panic("a cell has a line")
+    text.add("{first_line}{if bin_width == one_ms { "" } else { " {bin_width}ms" }}\n{spikes}")
+  }
+
+  (file, summaries) = compress(text, depth, batch_frames)
+  expect decompress(file, batch_frames) == text
+  expect summaries.map(summary => summary.cell.width) == cells.map(cell => cell.0)
+
+  (_, at_one_ms) = compress(recording(cells.map(cell => cell.1)), depth)
+  expect summaries.map(summary => summary.code_bytes)
+    == at_one_ms.map(summary => summary.code_bytes)
+}
+
 test "a cell's blocks have to be there, and be right" {
   expect decompress(framed([header(8, 5, "a")])) fails Malformed.missing_blocks
   expect decompress(framed([header(8, 5, "a"), [0]])) fails Malformed.wrong_spikes

@@ -5,7 +5,9 @@
 //   17
 //   42
 //
+// A cell whose bins aren't 1 ms wide ends its line with their width, as in `cell a 500 0.5ms`.
 // Blank lines, and lines that start with #, are skipped.
+import ./width { Width, one_ms }
 
 pub const bins_per_second = 1000
 
@@ -16,13 +18,14 @@ const max_name_size = 255
 
 pub type Name = Text where is_name(it)
 
-pub data Cell { name: Name, bins: Size }
+pub data Cell { name: Name, bins: Size, width: Width = one_ms }
 
 pub type Line = cell(Cell) | spike(bin: Size)
 
 pub table Mistake | message: Str {
   bad_line        | "expected a spike's bin, or `cell NAME BINS`"
   bad_name        | "a cell's name is up to 255 bytes of UTF-8, with no control characters"
+  bad_width       | "a cell's width is from 0.01ms to 1000ms, with at most three decimals"
   no_cell         | "a spike comes before the first `cell NAME BINS` line"
   out_of_order    | "each spike has to be in a later bin than the one before"
   past_the_end    | "the spike is past the cell's last bin (bins count from 0)"
@@ -60,13 +63,21 @@ fn Parser.accept(edit self, text: [u8]) -> Line {
 }
 
 fn parse_cell(text: [u8]) -> Cell {
-  [keyword, name, bins] = text.words().list() else fail Mistake.bad_line
-  if keyword != "cell".bytes { fail Mistake.bad_line }
+  words = text.words().list()
+  [keyword, name, bins, ..] = words else fail Mistake.bad_line
+  if keyword != "cell".bytes or words.size > 4 { fail Mistake.bad_line }
   Cell {
     name: parse_name(name) else fail Mistake.bad_name,
     bins: parse_size(bins) else fail Mistake.bad_line,
+    width: if words.get(3) is some(word) {
+      parse_width(word) else fail Mistake.bad_width
+    } else {
+      one_ms
+    },
   }
 }
+
+fn parse_width(word: [u8]) -> Width? { Width.read(try (try word.utf8()).strip_suffix("ms")) }
 
 fn parse_size(digits: [u8]) -> Size? { Size.of(try digits.parse_digits(10)) }
 
@@ -78,7 +89,8 @@ fn is_name(text: Str) -> Bool {
 
 pub fn Line.add_to(self, edit text: Text) {
   match self {
-    :cell(cell) => text.add("cell {cell.name} {cell.bins}\n")
+    :cell(cell) if cell.width == one_ms => text.add("cell {cell.name} {cell.bins}\n")
+    :cell(cell) => text.add("cell {cell.name} {cell.bins} {cell.width}ms\n")
     :spike(bin) => text.add("{bin}\n")
   }
 }

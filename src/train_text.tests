@@ -39,6 +39,17 @@ test "a line that's neither a spike nor a cell is refused" {
   expect_mistake("cell a 9\n{line}", 2, :bad_line)
 }
 
+test "a width is printed without needless zeros, and 1 ms is left out" {
+  expect reprint("cell a 5 04.0ms\n4\ncell b 5\ncell c 5  0.50ms\ncell d 5 1.000ms")
+    == "cell a 5 4ms\n4\ncell b 5\ncell c 5 0.5ms\ncell d 5\n"
+}
+
+test "a bad width is refused" {
+  word = each("4", "ms", "4s", "4MS", "4msms", "0ms", "0.009ms", "1000.001ms", "0.0105ms", "-4ms")
+  expect_mistake("cell a 9\ncell b 9 {word}", 2, :bad_width)
+  expect_mistake("cell a 9 4ms {word}", 1, :bad_line)
+}
+
 test "a name has to be safe to print, and of limited size" {
   expect_mistake(concat(["cell ", [0xff], " 1"]), 1, :bad_name)
   expect_mistake(concat(["cell a", [0x1b], " 1"]), 1, :bad_name)
