@@ -3,9 +3,12 @@
 import unicode
 import ./archive { Summary }
 import ./context_tree { Depth }
-import ./train_text { bins_per_second }
+import ./width { micros_per_second, one_ms }
 
 const headings: List<Text> = ["cell", "bins", "spikes", "Hz", "rate only", "actual", "saved"]
+
+// The widths go after the bins, in a table that has a cell which isn't at 1 ms.
+const width_column = 2
 
 // A table has to be held whole to line up its columns, so more cells than this start another.
 const max_rows = 10_000
@@ -27,9 +30,14 @@ pub fn Report.finish(take self) -> Text { table_of(@summaries, @depth) }
 
 fn table_of(summaries: [Summary], depth: Depth) -> Text {
   var text = "Bits per spike, from the firing rate only, and with {depth.with_noun("bin", "bins")} of history:\n\n"
-  alignments =
-    List.filled_by(headings.size, at => if at == 0 { unicode.Align.left } else { :right })
-  text.add(unicode.format_table([headings] + summaries.map(row), alignments))
+  var rows = [headings] + summaries.map(row)
+  if summaries.any(summary => summary.cell.width != one_ms) {
+    rows[0].insert(width_column, "width")
+    for at, summary in summaries { rows[at + 1].insert(width_column, "{summary.cell.width}ms") }
+  }
+
+  alignments = List.filled_by(rows[0].size, at => if at == 0 { unicode.Align.left } else { :right })
+  text.add(unicode.format_table(rows, alignments))
   for summary in summaries {
     if summary.filled_tree {
       text.add(
@@ -50,7 +58,11 @@ fn row(summary: Summary) -> List<Text> {
     summary.cell.name,
     bins.with_commas(),
     spikes.with_commas(),
-    ratio(F64(spikes) * F64(bins_per_second), F64(bins), places: 1),
+    ratio(
+      F64(spikes) * F64(micros_per_second),
+      F64(bins) * F64(summary.cell.width.micros),
+      places: 1,
+    ),
     ratio(rate_only, F64(spikes), places: 3),
     ratio(actual, F64(spikes), places: 3),
     ratio(100.0 * (rate_only - actual), rate_only, places: 1, unit: "%"),

@@ -1,7 +1,8 @@
 import ./train_text { Cell }
+import ./width { Micros, Width }
 
-fn summary(bins: Size, spikes: Size, code_bytes: Size) -> Summary {
-  Summary { cell: Cell { name: "a", bins }, spikes, code_bytes }
+fn summary(bins: Size, spikes: Size, code_bytes: Size, micros: Micros = 1000) -> Summary {
+  Summary { cell: Cell { name: "a", bins, width: Width { micros } }, spikes, code_bytes }
 }
 
 fn report(summaries: [Summary], depth: Depth) -> Text {
@@ -51,4 +52,25 @@ test "each cell has one row, in order, however many tables that takes" {
   rows = lines.filter(line => line.starts_with("a "))
   expect rows.size == cells
   for bins, line in rows { expect line.words().list()[1] == bins.with_commas() }
+}
+
+test "each cell's rate goes by its own width, which gets a column" {
+  expect report([summary(4, 2, 1), summary(4, 2, 1, 500), summary(4, 2, 1, 1_000_000)], 1) == """
+    Bits per spike, from the firing rate only, and with 1 bin of history:
+
+    cell  bins   width  spikes      Hz  rate only  actual    saved
+    a        4     1ms       2   500.0      2.000   4.000  -100.0%
+    a        4   0.5ms       2  1000.0      2.000   4.000  -100.0%
+    a        4  1000ms       2     0.5      2.000   4.000  -100.0%
+
+    """
+}
+
+test "only a table with a cell that isn't at 1 ms shows widths" {
+  (wide_cell, expected) = each((max_rows - 1, [true, false]), (max_rows, [false, true]))
+  var summaries = List.filled(max_rows + 1, summary(1, 0, 0))
+  summaries[wide_cell] = summary(1, 0, 0, 4000)
+  text = report(summaries, 8)
+  tables = text.lines().filter(line => line.starts_with("cell "))
+  expect tables.map(line => line.contains("width")) == expected
 }

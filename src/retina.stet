@@ -4,12 +4,14 @@
 // another, which makes a burst. After a burst the cell has to recover, for longer the more spikes
 // it fired. Time runs in microseconds, and is only then cut into bins.
 import random { Rng }
-import ./train_text { Cell, Line, bins_per_second }
+import ./train_text { Cell, Line }
+import ./width { micros_per_second, one_ms }
 
 // Over 30 years, and far from overflowing a count of microseconds.
 pub type Seconds = Int where 1 <= it <= 1_000_000_000
 
-const micros_per_bin = 1_000_000 / bins_per_second
+const micros_per_bin = one_ms.micros
+const bins_per_second = micros_per_second / micros_per_bin
 
 // No cell fires twice within this time. It's a whole bin, so that two spikes never share one.
 const refractory_micros = micros_per_bin

@@ -9,8 +9,6 @@
 // Blank lines, and lines that start with #, are skipped.
 import ./width { Width, one_ms }
 
-pub const bins_per_second = 1000
-
 // A line is held in memory whole, so it needs a limit.
 pub const max_line_size = 1 << 16
 
