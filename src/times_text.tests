@@ -1,0 +1,51 @@
+// Shows each spike as its name, and its time's digits and scale.
+fn spikes(text: [u8]) -> List<Text> {
+  var parser = Parser(), found = List<Text>()
+  for line in text.split('\n') {
+    if parser.parse(line) is some(spike) {
+      found.push("{spike.name.utf8_lossy()} {spike.time.digits()}e{spike.time.scale()}")
+    }
+  }
+
+  found
+}
+
+test "comments, blank lines and spacing are dropped" {
+  expect spikes("# rat 7\n\n a\t, 12 \r\n  # b,1\nb,4.3e-02") == ["a 12e0", "b 43e-3"]
+}
+
+test "a heading is skipped" {
+  heading = each("unit,time", "cell id, spike_times (s)", ",time", "unit,time,amplitude")
+  expect spikes("# rat 7\n\n{heading}\na,1") == ["a 1e0"]
+}
+
+test "only the first line can be a heading, and only by its second field" {
+  expect spikes("time,1") == ["time 1e0"]
+  text =
+    each("a,1\nunit,time", "unit,time\nunit,time", "time", "time,unit", "a,1,time", "unit,Time")
+  expect spikes(text) fails Malformed {}
+}
+
+test "a time has to be one decimal number" {
+  line = each(
+    "a",
+    "a 1",
+    "a,",
+    "a,.",
+    "a,1,",
+    "a,b,1",
+    "a,1 2",
+    "a,1e",
+    "a,e1",
+    "a,1e1.5",
+    "a,1.2.3",
+    "a,--1",
+    "a,0x1",
+    "a,1_0",
+    "a,1s",
+    "a,inf",
+    "a,nan",
+  )
+  expect spikes(line) fails Malformed {}
+  expect spikes(concat(["a,1", [0xff]])) fails Malformed {}
+}
