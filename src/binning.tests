@@ -1,0 +1,97 @@
+import ./grid { Length }
+import ./width { Width }
+
+const ten_seconds = Grid { length: Length { micros: 10_000_000 }, width: Width { micros: 4000 } }
+
+// Returns the recording, and the report of what was merged.
+fn binned(times: [u8], may_merge: Bool) -> (Text, Text) {
+  var binner = Binner(ten_seconds, may_merge), texts = List<Text>()
+  for line in times.split('\n') { binner.add_line(line, piece => collect(edit texts, piece)) }
+  tallies = binner.finish(piece => collect(edit texts, piece))
+  expect tallies.map(tally => Int(tally.text_size)) == texts.map(text => Int(text.size))
+  (texts.join(""), merge_report(tallies))
+}
+
+fn collect(edit texts: List<Text>, piece: Piece) {
+  while texts.size <= piece.cell { texts.push("") }
+  expect piece.at == texts[piece.cell].size
+  texts[piece.cell].add(piece.text)
+}
+
+fn refusal(times: [u8], may_merge: Bool) -> (Int, Mistake)? {
+  _ = binned(times, may_merge) catch invalid { return (invalid.number, invalid.mistake) }
+  none
+}
+
+test "mixed cells are listed in order of first appearance" {
+  expect binned("b,1\na,0.0039\nb,9.999\na,0.004", each(false, true))
+    == ("cell b 2500 4ms\n250\n2499\ncell a 2500 4ms\n0\n1\n", "")
+}
+
+test "no spikes make an empty recording" {
+  expect binned(each("", "# nothing\nunit,time\n"), true) == ("", "")
+}
+
+test "spikes in one bin are merged only if that's asked for" {
+  times = "a,0\nb,0.003\nc,0\nb,0.001\nb,0.001\na,1\na,1"
+  expect refusal(times, false) == (4, :same_bin)
+  expect binned(times, true)
+    == (
+      "cell a 2500 4ms\n0\n250\ncell b 2500 4ms\n0\ncell c 2500 4ms\n0\n",
+      "a: merged 1 of 3 spikes\nb: merged 2 of 3 spikes\n",
+    )
+}
+
+test "the counts have no commas" {
+  expect binned("a,1\n".repeat(1001), true).1 == "a: merged 1000 of 1001 spikes\n"
+}
+
+test "the first mistake is reported with its line" {
+  (line, mistake) = each(
+    ("a;2", Mistake.bad_line),
+    (",2", :bad_name),
+    ("a b,2", :bad_name),
+    ("a{Char(u8(0x1b))},2", :bad_name),
+    ("{"x".repeat(256)},2", :bad_name),
+    ("b,-0.1", :negative),
+    ("a,10", :past_the_end),
+    ("a,0.9999", :out_of_order),
+  )
+
+  expect refusal("# rat 7\nunit,time\n\na,1\n{line}\noops", each(false, true)) == (5, mistake)
+}
+
+test "there may be 10,000 cells, and no more" {
+  times = List.filled_by(10_000, cell => "{cell},0\n").join("") + "0,1\n"
+  expect binned(times, false).0.count("cell") == 10_000
+  expect refusal(times + "more,1", false) == (10_002, :too_many_cells)
+}
+
+type CellNumber = Int where 0 <= it < 4
+
+// One cell's spikes, `gap` tenths of a millisecond apart. A long run takes several pieces.
+data Run { cell: CellNumber, spikes: u8, gap: u8 }
+
+test "any times are binned as they would be if each cell's were collected first" (runs: List<Run>) {
+  var times = "", by_cell = Map<Int, List<Int>>(), clocks = [0; 4]
+  for run in runs {
+    for _ in 0..run.spikes {
+      edit now = clocks[run.cell]
+      now += run.gap
+      if now >= 100_000 { break }
+      times.add("{run.cell},{now}e-4\n")
+      by_cell.get_or_insert(run.cell, []).push(now / 40)
+    }
+  }
+
+  var recording = "", report = ""
+  for cell, bins in by_cell {
+    kept = Set.of(bins).keys().sorted()
+    recording.add("cell {cell} 2500 4ms\n" + kept.map(bin => "{bin}\n").join(""))
+    lost = bins.size - kept.size
+    if lost > 0 { report.add("{cell}: merged {lost} of {bins.size} spikes\n") }
+  }
+
+  expect binned(times, true) == (recording, report)
+  expect (refusal(times, false) is none) == report.is_empty()
+}
