@@ -1,13 +1,11 @@
-// Turns lines of spike times into each cell's part of a recording. The cells' lines may be mixed
-// and memory is capped, so a cell's text is passed on in small pieces, between other cells' pieces.
+// Gives each line of spike times its cell and its bin, and checks it against the lines before. It
+// keeps a tally for each cell, but no spikes.
 import ./grid { Grid }
+import ./spike_queue { gap_size }
 import ./times_text { Spike }
-import ./train_text { Cell, Line, Name }
+import ./train_text { Cell }
 
 const max_cells = 10_000
-
-// A cell's text is passed on once it has this many bytes.
-const piece_size = 480
 
 pub table Mistake | message: Str {
   bad_line        | "expected `NAME,TIME`, with the time in seconds"
@@ -21,91 +19,80 @@ pub table Mistake | message: Str {
 
 pub data InvalidLine { number: Int, mistake: Mistake }
 
-// A cell's spikes that were read, those of them that were merged away, and the bytes of its text.
-pub data Tally { name: Name, spikes: Size = 0, merged: Size = 0, text_size: Size = 0 }
-
-// `cell` counts the cells in order of first appearance, and `at` is an offset in that cell's text.
-pub data Piece { cell: Size, at: Size, text: Str }
-
-// `text` hasn't been passed on yet, and the tally's `text_size` counts only what has.
-type Train { tally: Tally, text: Text, last_bin: Size? = none }
-
-fn Train.new(take cell: Cell) -> Train {
-  var text = ""
-  Line.cell(cell).add_to(edit text)
-  Train { tally: Tally { name: cell.name }, text }
+// A cell's `spikes` are those that were read, of which `merged` were lost. The others would take
+// `queue_size` bytes in a SpikeQueue.
+pub data Tally {
+  cell: Cell,
+  spikes: Size = 0,
+  merged: Size = 0,
+  last_bin: Size? = none,
+  queue_size: Size = 0,
 }
 
-fn Train.add(edit self, bin: Size, may_merge: Bool) {
-  if @last_bin is some(last) and bin <= last {
-    if bin < last { fail Mistake.out_of_order }
-    if not may_merge { fail Mistake.same_bin }
-    @tally.merged += 1
+// Returns whether the spike is kept.
+fn Tally.add(edit self, bin: Size, may_merge: Bool) -> Bool {
+  gap = Size.of(bin - (@last_bin else 0)) else fail Mistake.out_of_order
+  is_kept = @last_bin != bin
+  if is_kept {
+    @queue_size += gap_size(gap)
+  } else if may_merge {
+    @merged += 1
   } else {
-    Line.spike(bin).add_to(edit @text)
-    @last_bin = bin
+    fail Mistake.same_bin
   }
 
-  @tally.spikes += 1
+  @spikes += 1
+  @last_bin = bin
+  is_kept
 }
 
-fn Train.pass_on<E>(edit self, cell: Size, emit: fn(Piece) fails E) {
-  emit(Piece { cell, at: @tally.text_size, text: @text })
-  @tally.text_size += @text.size
-  @text.clear()
-}
+// A spike that belongs in the recording. `cell` counts the cells in order of first appearance.
+pub data Kept { cell: Size, bin: Size }
 
 pub type Binner {
   grid: Grid,
   may_merge: Bool,
   parser: times_text.Parser = times_text.Parser(),
   line_number: Int = 0,
-  trains: Map<List<u8>, Train> = Map(),
+  by_name: Map<List<u8>, Tally> = Map(),
 }
 
 pub fn Binner.new(bins: Grid, may_merge: Bool) -> Binner { Binner { grid: bins, may_merge } }
 
-// Takes the next line of times, and passes on any piece that it completes.
-pub fn Binner.add_line<E>(edit self, text: [u8], emit: fn(Piece) fails E) {
+// Returns none for a line that's skipped, or a spike that's merged.
+pub fn Binner.add_line(edit self, text: [u8]) -> Kept? {
   @line_number += 1
-  parsed = @parser.parse(text) catch _ {
+  spike = @parser.parse(text) catch _ {
     fail InvalidLine { number: @line_number, mistake: :bad_line }
   }
 
-  spike = parsed else return
-  cell = @add(spike) catch mistake { fail InvalidLine { number: @line_number, mistake } }
-  edit train = @trains.value_at(cell)
-  if train.text.size >= piece_size { train.pass_on(cell, emit) }
+  @add(try spike) catch mistake { fail InvalidLine { number: @line_number, mistake } }
 }
 
-// Passes on the rest of the pieces, and returns each cell's tally.
-pub fn Binner.finish<E>(take self, emit: fn(Piece) fails E) -> List<Tally> {
-  for cell in 0..@trains.size { @trains.value_at(cell).pass_on(cell, emit) }
-  @trains.map((_, train) => train.tally)
-}
+pub fn Binner.tallies(self) -> List<Tally> { @by_name.values() }
 
-// Returns the position of the spike's cell.
-fn Binner.add(edit self, spike: Spike) -> Size {
-  cell = @trains.position(spike.name) else @add_cell(spike.name)
-  match @grid.place(spike.time) {
+fn Binner.add(edit self, spike: Spike) -> Kept? {
+  bin = match @grid.place(spike.time) {
     :before_start => fail Mistake.negative
-    :bin(bin) => @trains.value_at(cell).add(bin, @may_merge)
+    :bin(found) => found
     :past_end => fail Mistake.past_the_end
   }
 
-  cell
+  cell = @by_name.position(spike.name) else @add_cell(spike.name)
+  if @by_name.value_at(cell).add(bin, @may_merge) { Kept { cell, bin } } else { none }
 }
 
 fn Binner.add_cell(edit self, spelling: [u8]) -> Size {
   name = train_text.parse_name(spelling) else fail Mistake.bad_name
-  if @trains.size >= max_cells { fail Mistake.too_many_cells }
-  @trains.position_or_insert(spelling, Train(Cell { name, bins: @grid.bins(), width: @grid.width }))
+  if @by_name.size >= max_cells { fail Mistake.too_many_cells }
+  cell = Cell { name, bins: @grid.bins(), width: @grid.width }
+  @by_name.position_or_insert(spelling, Tally { cell })
 }
 
 // Has a line for each cell that lost spikes.
 pub fn merge_report(tallies: [Tally]) -> Text {
   tallies
     .filter(tally => tally.merged > 0)
-    .map(tally => "{tally.name}: merged {tally.merged} of {tally.spikes} spikes\n")
+    .map(tally => "{tally.cell.name}: merged {tally.merged} of {tally.spikes} spikes\n")
     .join("")
 }

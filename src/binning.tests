@@ -5,17 +5,19 @@ const ten_seconds = Grid { length: Length { micros: 10_000_000 }, width: Width {
 
 // Returns the recording, and the report of what was merged.
 fn binned(times: [u8], may_merge: Bool) -> (Text, Text) {
-  var binner = Binner(ten_seconds, may_merge), texts = List<Text>()
-  for line in times.split('\n') { binner.add_line(line, piece => collect(edit texts, piece)) }
-  tallies = binner.finish(piece => collect(edit texts, piece))
-  expect tallies.map(tally => Int(tally.text_size)) == texts.map(text => Int(text.size))
-  (texts.join(""), merge_report(tallies))
-}
+  var binner = Binner(ten_seconds, may_merge), spikes = Map<Int, Text>(), recording = ""
+  for line in times.split('\n') {
+    if binner.add_line(line) is some(kept) {
+      spikes.get_or_insert(kept.cell, "").add("{kept.bin}\n")
+    }
+  }
 
-fn collect(edit texts: List<Text>, piece: Piece) {
-  while texts.size <= piece.cell { texts.push("") }
-  expect piece.at == texts[piece.cell].size
-  texts[piece.cell].add(piece.text)
+  for cell, tally in binner.tallies() {
+    train_text.Line.cell(tally.cell).add_to(edit recording)
+    recording.add(spikes[cell])
+  }
+
+  (recording, merge_report(binner.tallies()))
 }
 
 fn refusal(times: [u8], may_merge: Bool) -> (Int, Mistake)? {
@@ -69,7 +71,7 @@ test "there may be 10,000 cells, and no more" {
 
 type CellNumber = Int where 0 <= it < 4
 
-// One cell's spikes, `gap` tenths of a millisecond apart. A long run takes several pieces.
+// One cell's spikes, `gap` tenths of a millisecond apart.
 data Run { cell: CellNumber, spikes: u8, gap: u8 }
 
 test "any times are binned as they would be if each cell's were collected first" (runs: List<Run>) {
