@@ -6,7 +6,7 @@ pub type SpikeQueue {
   pub readonly bytes: List<u8>,
   used: Int = 0,
   last_popped: Size = 0,
-  pub readonly last_pushed: Size = 0,
+  last_pushed: Size = 0,
 }
 
 pub fn SpikeQueue.new(room: Size) -> SpikeQueue {
@@ -19,6 +19,9 @@ pub fn SpikeQueue.new(room: Size) -> SpikeQueue {
 pub fn gap_size(gap: Size) -> Size {
   if gap < 128 { 1 } else { 1 + gap_size(gap / 128) }
 }
+
+// The bytes that it would have if this spike were pushed.
+pub fn SpikeQueue.size_with(self, bin: Size) -> Int { @bytes.size + gap_size(bin - @last_pushed) }
 
 pub fn SpikeQueue.push(edit self, bin: Size) {
   require bin >= @last_pushed

@@ -1,8 +1,8 @@
 test "spikes come back in order, and take the room that was expected" (drawn: List<Size>) {
   bins = each(drawn.sorted(), [0, 127, 255, 16_638, 33_022, 1 << 56])
-  var queue = SpikeQueue(0), room = 0
+  var queue = SpikeQueue(0)
   for bin in bins {
-    room += gap_size(bin - queue.last_pushed)
+    room = queue.size_with(bin)
     queue.push(bin)
     expect queue.bytes.size == room
   }
