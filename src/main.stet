@@ -3,15 +3,20 @@ import cli
 import io
 import system
 import ./archive
+import ./binning { Binner, Kept, Tally }
 import ./context_tree { Depth }
 import ./frames
+import ./grid { Grid, Length }
+import ./regroup { Regrouper }
 import ./report { Report }
 import ./retina
-import ./train_text
+import ./train_text { Line }
+import ./width { Width }
 
 // Compresses spike trains by context-tree weighting, to measure what a neuron's past predicts.
 type Command =
   | simulate(Simulate)                       // make a recording of simulated retinal cells
+  | bin(times: cli.File, Bin)                // make a recording from lines of NAME,TIME
   | compress(recording: cli.File, Compress)  // compress a recording, and report each cell's cost
   | decompress(file: cli.File, Decompress)   // restore a recording
 
@@ -24,6 +29,13 @@ data Simulate {
 
 type CellCount = Int where 1 <= it
 
+data Bin {
+  out: cli.File,  // where to save the recording
+  seconds: Length,  // how long the cells were recorded for
+  width: Width = width.one_ms,  // how long a bin lasts, in milliseconds
+  merge: Bool,  // count a cell's spikes in one bin as one, and say how many were lost
+}
+
 data Compress {
   out: cli.File,      // where to save the compressed file
   depth: Depth = 32,  // the most bins of history to use
@@ -35,10 +47,16 @@ data Decompress {
 
 Command is cli.Cli
 Simulate is cli.Cli { out as "-o --out FILE" }
+
+Bin is cli.Cli {
+  out as "-o --out FILE", seconds as "--seconds S", width as "--width MS"
+}
+
 Compress is cli.Cli { out as "-o --out FILE", depth as "-d --depth BINS" }
 Decompress is cli.Cli { out as "-o --out FILE" }
 
 data OutputIsInput {}
+data TimesAreNotAFile {}
 
 // A file is only ever changed by a save, which happens whole or not at all.
 claim never uses files except [files.read, io.save_with]
@@ -52,6 +70,49 @@ fn simulate_cells(output: Path, options: Simulate) {
       write(text)
     })
   })
+}
+
+// What was merged is printed within the save, so that a failure to print it keeps the old output.
+fn bin_times(input: Path, output: Path, options: Bin) {
+  claim before io.save_with(saved, _, _) { io.is_same_file(input, saved) returned false }
+
+  if io.is_same_file(input, output) { fail OutputIsInput {} }
+  times = io.open(input)
+  if times.stat().kind is not :file { fail TimesAreNotAFile {} }
+  io.save_with(output, write => {
+    tallies = times.fail_if_changed(() => write_binned(times, options, write))
+    print_report(binning.merge_report(tallies))
+  })
+}
+
+fn write_binned(times: io.File, options: Bin, write: fn([u8]) fails io.Error) -> List<Tally> {
+  tallies = read_times(times, options, _ => {})
+  var cells = Regrouper(tallies), text = ""
+  while not cells.is_done() {
+    cells.start_reading(line => write_line(line, edit text, write))
+    again = read_times(times, options, spike => {
+      cells.add(spike, line => write_line(line, edit text, write))
+    })
+
+    cells.end_reading(again, line => write_line(line, edit text, write))
+  }
+
+  tallies
+}
+
+fn read_times<E>(times: io.File, options: Bin, keep: fn(Kept) fails E) -> List<Tally> {
+  var binner = Binner(Grid { length: options.seconds, width: options.width }, options.merge)
+  times.each_line(train_text.max_line_size, line => {
+    if binner.add_line(line) is some(spike) { keep(spike) }
+  })
+
+  binner.tallies()
+}
+
+fn write_line(line: Line, edit buffer: Text, write: fn([u8]) fails io.Error) {
+  buffer.clear()
+  line.add_to(edit buffer)
+  write(buffer)
 }
 
 // The report is printed within the save, so that a failure to print it keeps the old output.
@@ -122,6 +183,7 @@ fn restore(edit input: io.Reader, write: fn([u8]) fails io.Error) {
 fn run(command: Command) {
   match command {
     :simulate(options) => simulate_cells(options.out.path(), options)
+    :bin(times, options) => bin_times(times.path(), options.out.path(), options)
     :compress(recording, options) => compress(recording.path(), options.out.path(), options.depth)
     :decompress(file, options) => decompress(file.path(), options.out.path())
   }
@@ -143,9 +205,13 @@ fn main() -> u8 {
     return match failure {
       train_text.InvalidLine(line) =>
         complain(refused, "line {line.number}: {line.mistake.message}")
+      binning.InvalidLine(line) => complain(refused, "line {line.number}: {line.mistake.message}")
       frames.Refusal(reason) => complain(refused, "the file is refused: {reason.message}")
       archive.Malformed(reason) => complain(refused, "the file is refused: {reason.message}")
       OutputIsInput(_) => complain(could_not_run, "the output would overwrite the input")
+      TimesAreNotAFile(_) =>
+        complain(could_not_run, "the times have to be in a file, since they're read more than once")
+      regroup.TimesChanged(_) => complain(could_not_run, "the times changed while they were read")
       io.Error(error) => complain(could_not_run, "{error}")
     }
   }

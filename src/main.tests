@@ -6,8 +6,27 @@ import server/scenarios {
 
 const recording = "cell pairs 100\n10\n12\n30\n32\n50\n52\n70\n72\n90\n92\ncell quiet 40\n"
 
+const mixed_times = """
+  # two mixed cells
+  unit,spike_time
+  b,0
+  a, 0.0039999999999999999999
+  b,0.004
+
+  a,4.3e-02
+  a,0.172
+  b,1
+  b,2.0005
+
+  """
+
 fn with_tool(scene: fn()) {
-  scenarios.run(main, autostart: false, files: [("in", recording), ("old", "keep me")], scene)
+  scenarios.run(
+    main,
+    autostart: false,
+    files: [("in", recording), ("times", mixed_times), ("old", "keep me")],
+    scene,
+  )
 }
 
 fn compressed_recording() -> List<u8> {
@@ -92,7 +111,7 @@ test "a reader that leaves the report unread doesn't make compress fail" with sc
 
 test "an input is never overwritten" with scenarios {
   with_tool(() => {
-    expect run_command("{each("compress", "decompress")} in -o ./in")
+    expect run_command("{each("compress", "decompress", "bin --seconds 3")} in -o ./in")
       == failure(2, "the output would overwrite the input")
     expect read_file("in") == recording
   })
@@ -111,7 +130,12 @@ test "whatever fails, the output is the old one or the new one" with scenarios {
   with_tool(() => {
     _ = compressed_recording()
     check_all_or_nothing(
-      each("simulate --seconds 1 -o old", "compress in -o old", "decompress packed -o old")
+      each(
+        "simulate --seconds 1 -o old",
+        "compress in -o old",
+        "decompress packed -o old",
+        "bin times -o old --seconds 3",
+      )
     )
   })
 }
@@ -121,7 +145,99 @@ test "two commands that share a file act as if one ran after the other" with sce
     _ = compressed_recording()
     check_concurrent(
       "compress in -o packed -d 1",
-      each("compress in -o packed", "decompress packed -o out"),
+      each("compress in -o packed", "decompress packed -o out", "bin times -o packed --seconds 3"),
     )
+  })
+}
+
+test "binned times are compressed at their width, and come back" with scenarios {
+  with_tool(() => {
+    expect run_command("bin times -o cells --seconds 2.001 --width 4") == CommandResult {}
+    expect read_file("cells") == "cell b 501 4ms\n0\n1\n250\n500\ncell a 501 4ms\n0\n10\n43\n"
+
+    report = """
+      Bits per spike, from the firing rate only, and with 32 bins of history:
+
+      cell  bins  width  spikes   Hz  rate only  actual   saved
+      b      501    4ms       4  2.0      8.406  10.000  -19.0%
+      a      501    4ms       3  1.5      8.822  10.667  -20.9%
+
+      """
+    expect run_command("compress cells -o packed") == CommandResult { stdout: report }
+    expect run_command("decompress packed -o back") == CommandResult {}
+    expect read_file("back") == read_file("cells")
+    expect run_command("compress back -o packed --depth 8")
+      == CommandResult { stdout: report.replace("32 bins", "8 bins") }
+  })
+}
+
+test "a recording's cells may differ in width" with scenarios {
+  with_tool(() => {
+    write_file(
+      "cells",
+      "cell fine 4000 0.50ms\n17\n42\ncell plain 4000\n17\n42\ncell empty 0 1000ms\n",
+    )
+    report = """
+      Bits per spike, from the firing rate only, and with 32 bins of history:
+
+      cell    bins   width  spikes   Hz  rate only  actual   saved
+      fine   4,000   0.5ms       2  1.0     12.408  16.000  -28.9%
+      plain  4,000     1ms       2  0.5     12.408  16.000  -28.9%
+      empty      0  1000ms       0    -          -       -       -
+
+      """
+    expect run_command("compress cells -o packed") == CommandResult { stdout: report }
+  })
+}
+
+const crowded_times =
+  "c,0.25\na,1.0\nb,1.001\na,1.001\nb,1.0019999999999999999999\nc,1.5\nc,1.5\nc,15.004e-1\n"
+
+test "spikes in one bin are refused, or else merged and reported" with scenarios {
+  with_tool(() => {
+    write_file("times", crowded_times)
+    expect run_command("bin times -o old --seconds 2") == failure(
+      1,
+      "line 5: this cell already has a spike in that bin (try a smaller --width, or --merge)",
+    )
+    expect read_file("old") == "keep me"
+
+    expect run_command("bin times -o old --seconds 2 --merge")
+      == CommandResult { stdout: "c: merged 2 of 4 spikes\nb: merged 1 of 2 spikes\n" }
+    expect read_file("old")
+      == "cell c 2000\n250\n1500\ncell a 2000\n1000\n1001\ncell b 2000\n1001\n"
+  })
+}
+
+test "merging doesn't excuse a time that's out of order" with scenarios {
+  with_tool(() => {
+    write_file("times", "a,0.5\nb,0.7\nb,0.6\na,2\n")
+    expect run_command("bin times -o old --seconds 2 --merge")
+      == failure(1, "line 3: the time is in an earlier bin than this cell's last spike")
+    expect read_file("old") == "keep me"
+  })
+}
+
+test "a reader that leaves the merges unread doesn't make bin fail" with scenarios {
+  with_tool(() => {
+    write_file("times", "a,0\na,0")
+    command = start_command("bin times -o old --seconds 1 --merge")
+    command.close_output()
+    expect command.wait_for_exit(1s) == 0 and command.stderr() == ""
+    expect read_file("old") == "cell a 1000\n0\n"
+  })
+}
+
+test "bin exits with 2 for a missing or wrong length, or a wrong width" with scenarios {
+  with_tool(() => {
+    options = each(
+      "",
+      "--seconds 0",
+      "--seconds 3.0000001",
+      "--seconds 3 --width 0.009",
+      "--seconds 3 --width 4ms",
+    )
+    expect run_command("bin times -o old {options}").exit_code == 2
+    expect read_file("old") == "keep me"
   })
 }
