@@ -10,6 +10,7 @@ import ./grid { Grid, Length }
 import ./regroup { Regrouper }
 import ./report { Report }
 import ./retina
+import ./times_text
 import ./train_text { Line }
 import ./width { Width }
 
@@ -25,6 +26,7 @@ data Simulate {
   cells: CellCount = 5,           // how many cells, which take the five kinds in turn
   seconds: retina.Seconds = 600,  // how long to record each cell for, in bins of 1 ms
   seed: Int = 1,                  // the same seed gives the same spikes
+  times: Bool,                    // write lines of NAME,TIME for `bin`, in place of a recording
 }
 
 type CellCount = Int where 1 <= it
@@ -63,12 +65,16 @@ claim never uses files except [files.read, io.save_with]
 
 fn simulate_cells(output: Path, options: Simulate) {
   io.save_with(output, write => {
-    var text = ""
-    retina.record(options.cells, options.seconds, options.seed, line => {
-      text.clear()
-      line.add_to(edit text)
-      write(text)
-    })
+    if options.times {
+      retina.record_times(options.cells, options.seconds, options.seed, (name, micros) => {
+        write(times_text.line_of(name, micros))
+      })
+    } else {
+      var text = ""
+      retina.record(options.cells, options.seconds, options.seed, line => {
+        write_line(line, edit text, write)
+      })
+    }
   })
 }
 

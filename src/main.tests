@@ -241,3 +241,16 @@ test "bin exits with 2 for a missing or wrong length, or a wrong width" with sce
     expect read_file("old") == "keep me"
   })
 }
+
+test "simulated times bin to the simulated recording, less its silent cells" with scenarios {
+  with_tool(() => {
+    expect run_command("simulate -o cells --cells 100 --seconds 1 --seed 20") == CommandResult {}
+    expect run_command("simulate -o times --cells 100 --seconds 1 --seed 20 --times")
+      == CommandResult {}
+    expect run_command("bin times -o binned --seconds 1") == CommandResult {}
+
+    cells = read_file("cells") else panic("simulate saved nothing")
+    expect cells.contains("cell sluggish-9 1000\ncell ")
+    expect read_file("binned") == cells.replace("cell sluggish-9 1000\n", "")
+  })
+}

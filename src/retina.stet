@@ -33,18 +33,37 @@ table Kind   | wait_ms: F64 | burst_chance: F64 | gap_ms: F64 | recovery_ms: F64
 // The spread of a gap or a pause, as the standard deviation of its logarithm.
 const jitter = 0.15
 
-// Passes on the lines of a recording. The cells take the kinds in turn. Each has its own stream of
-// random numbers, so asking for more cells or more time doesn't change the spikes so far.
+// Passes on the lines of a recording.
 pub fn record<E>(cells: Int, seconds: Seconds, seed: Int, emit: fn(Line) fails E) {
+  fire(cells, seconds, seed, event => match event {
+    :cell(cell) => emit(:cell(cell))
+    :spike(_, micros) => emit(:spike(micros / micros_per_bin))
+  })
+}
+
+// Passes on the same spikes as `record`, each as its cell's name and its time in microseconds.
+pub fn record_times<E>(cells: Int, seconds: Seconds, seed: Int, emit: fn(Str, Size) fails E) {
+  fire(cells, seconds, seed, event => {
+    if event is :spike(name, micros) { emit(name, micros) }
+  })
+}
+
+type Event = cell(Cell) | spike(name: Str, micros: Size)
+
+// Passes on each cell, and then its spikes. The cells take the
+// kinds in turn. Each has its own stream of random numbers, so asking for more cells or more time
+// doesn't change the spikes so far.
+fn fire<E>(cells: Int, seconds: Seconds, seed: Int, emit: fn(Event) fails E) {
   bins = seconds * bins_per_second
   for index in 0..cells {
     kind = Kind.all[index % Kind.all.size]
-    emit(:cell(Cell { name: "{kind.name}-{index / Kind.all.size + 1}", bins }))
+    cell = Cell { name: "{kind.name}-{index / Kind.all.size + 1}", bins }
+    emit(:cell(cell))
     var neuron = Neuron { kind, rng: random.stream(seed, index) }
     loop {
-      bin = neuron.next_spike() / micros_per_bin
-      if bin >= bins { break }
-      emit(:spike(bin))
+      micros = neuron.next_spike()
+      if micros / micros_per_bin >= bins { break }
+      emit(:spike(cell.name, micros))
     }
   }
 }

@@ -7,6 +7,7 @@
 // Blank lines, and lines that start with #, are skipped. So is the first other line, if it's a
 // heading.
 import decimal { Written }
+import ./grid { micro_places }
 
 pub data Spike { name: [u8], time: Written }
 
@@ -25,3 +26,5 @@ pub fn Parser.parse(edit self, text: [u8]) -> Spike? {
   time = rest.trim().utf8() else fail Malformed {}
   Spike { name: name.trim(), time: decimal.split(time) else fail Malformed {} }
 }
+
+pub fn line_of(name: Str, micros: Size) -> Text { "{name},{decimal.text(micros, micro_places)}\n" }

@@ -49,3 +49,7 @@ test "a time has to be one decimal number" {
   expect spikes(line) fails Malformed {}
   expect spikes(concat(["a,1", [0xff]])) fails Malformed {}
 }
+
+test "a time is written with six decimals" {
+  expect line_of("a", 1200) == "a,0.001200\n" and line_of("b", 12_000_000) == "b,12.000000\n"
+}
