@@ -38,3 +38,20 @@ noise() {
     }
   }'
 }
+
+# Bins $1 mixed cells that each have $2 spikes, checks the whole recording, and leaves the peak in
+# $bin_peak. The spikes are $3 seconds apart, or 3,000, which takes five bytes to hold. Each is just
+# short of its bin's end.
+expect_binned() {
+  awk -v cells="$1" -v spikes="$2" -v gap="${3:-3000}" 'BEGIN {
+    for (spike = 1; spike <= spikes; spike++)
+      for (cell = 0; cell < cells; cell++) printf "%d,%d.%05d99\n", cell, spike * gap, cell
+  }' > times
+  bin_peak=$(peak bin times -o binned --seconds 1000000000 --width 0.01)
+  awk -v cells="$1" -v spikes="$2" -v gap="${3:-3000}" 'BEGIN {
+    for (cell = 0; cell < cells; cell++) {
+      print "cell", cell, "100000000000000 0.01ms"
+      for (spike = 1; spike <= spikes; spike++) printf "%d%05d\n", spike * gap, cell
+    }
+  }' | cmp - binned
+}

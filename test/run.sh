@@ -13,12 +13,23 @@ test "$code" = 1
 grep -q 'cut short' err
 test "$(ls -A | tr '\n' ' ')" = "err in out packed "
 
+# Times are read more than once, so a pipe would lose them.
+printf 'a,0.5\na,0.5\n' > times
+test "$("$PROGRAM" bin times -o /dev/null --seconds 1 --merge)" = "a: merged 1 of 2 spikes"
+code=0
+cat times | "$PROGRAM" bin /dev/stdin -o binned --seconds 1 --merge 2> err || code=$?
+test "$code" = 2
+grep -q 'have to be in a file' err
+test ! -e binned
+
 # A report that can't be written is a failure, so the old output has to stay.
 if [ -c /dev/full ]; then
   echo "keep me" > old
-  code=0
-  "$PROGRAM" compress in -o old > /dev/full 2> err || code=$?
-  test "$code" = 2
-  grep -q 'the disk is full' err
-  echo "keep me" | cmp - old
+  for command in "compress in" "bin times --seconds 1 --merge"; do
+    code=0
+    "$PROGRAM" $command -o old > /dev/full 2> err || code=$?
+    test "$code" = 2
+    grep -q 'the disk is full' err
+    echo "keep me" | cmp - old
+  done
 fi
