@@ -1,6 +1,6 @@
 // Gives each line of spike times its cell and its bin, and checks it against the lines before. It
 // keeps a tally for each cell, but no spikes.
-import ./grid { Grid }
+import ./grid { Grid, is_decimal }
 import ./spike_queue { gap_size }
 import ./times_text { Spike }
 import ./train_text { Cell }
@@ -31,6 +31,8 @@ pub data Tally {
 
 // Returns whether the spike is kept.
 fn Tally.add(edit self, bin: Size, may_merge: Bool) -> Bool {
+  claim fails == (old @last_bin is some(last) and (bin < last or (bin == last and not may_merge)))
+
   gap = Size.of(bin - (@last_bin else 0)) else fail Mistake.out_of_order
   is_kept = @last_bin != bin
   if is_kept {
@@ -56,6 +58,16 @@ pub type Binner {
   line_number: Int = 0,
   by_name: Map<List<u8>, Tally> = Map(),
 }
+  // A cell has the name that its lines gave, and the bins that were asked for.
+  claim every name, tally in @by_name {
+    tally.cell.name.bytes == name
+      and tally.cell.bins == @grid.bins()
+      and tally.cell.width == @grid.width
+  }
+
+spec fn Binner.spikes_of(self, name: [u8]) -> Int { @by_name.get(name)?.spikes else 0 }
+
+spec fn Binner.merged_of(self, name: [u8]) -> Int { @by_name.get(name)?.merged else 0 }
 
 pub fn Binner.new(bins: Grid, may_merge: Bool) -> Binner { Binner { grid: bins, may_merge } }
 
@@ -72,6 +84,35 @@ pub fn Binner.add_line(edit self, text: [u8]) -> Kept? {
 pub fn Binner.tallies(self) -> List<Tally> { @by_name.values() }
 
 fn Binner.add(edit self, spike: Spike) -> Kept? {
+  // Kept or merged, the time is in its own cell's latest bin.
+  claim if succeeds and is_decimal(spike.time.digits()) {
+    @by_name.get(spike.name)?.last_bin is some(bin) and @grid.holds(bin, spike.time)
+  }
+
+  // A spike is passed on for its own cell and that bin, unless the cell already has one there.
+  claim if succeeds {
+    if result is some(kept) {
+      @by_name.position(spike.name) == kept.cell
+        and @by_name.get(spike.name)?.last_bin == kept.bin
+        and (old @by_name).get(spike.name)?.last_bin != kept.bin
+    } else {
+      @may_merge and @by_name.get(spike.name)?.last_bin == (old @by_name).get(spike.name)?.last_bin
+    }
+  }
+
+  // It's counted as read, and as merged just if it isn't passed on.
+  claim if succeeds {
+    @spikes_of(spike.name) == (old self).spikes_of(spike.name) + 1
+      and @merged_of(spike.name)
+        == (old self).merged_of(spike.name) + if result is none { 1 } else { 0 }
+  }
+
+  // No other cell changes, and each keeps its place.
+  claim every name: List<u8> {
+    (name == spike.name or @by_name.get(name) == (old @by_name).get(name))
+      and if (old @by_name).has(name) { @by_name.position(name) == (old @by_name).position(name) }
+  }
+
   bin = match @grid.place(spike.time) {
     :before_start => fail Mistake.negative
     :bin(found) => found
