@@ -62,13 +62,6 @@ pub fn SpikeQueue.pop(edit self) -> Size? {
   claim result == (old @waiting).first()
   claim @waiting == if result is none { [] } else { (old @waiting)[1..] }
 
-  prove if @waiting.first() is some(next) {
-    leb128.first(@bytes[@used..]) == next - @last_popped
-      and leb128.end(@bytes[@used..], 0) == leb128.encoding(next - @last_popped).size
-  } by {
-    leb128.reads_back(@bytes[@used..], u64(@waiting[0] - @last_popped))
-  }
-
   @last_popped += Size(try leb128.read(@bytes, edit @used))
   @waiting = proof_only(@waiting[1..])
   @last_popped
