@@ -91,6 +91,7 @@ fn bin_times(input: Path, output: Path, options: Bin) {
   })
 }
 
+// The first reading checks and counts the times, and each later one writes a batch of cells.
 fn write_binned(times: io.File, options: Bin, write: fn([u8]) fails io.Error) -> List<Tally> {
   tallies = read_times(times, options, _ => {})
   var cells = Regrouper(tallies), text = ""

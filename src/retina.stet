@@ -50,9 +50,8 @@ pub fn record_times<E>(cells: Int, seconds: Seconds, seed: Int, emit: fn(Str, Si
 
 type Event = cell(Cell) | spike(name: Str, micros: Size)
 
-// Passes on each cell, and then its spikes. The cells take the
-// kinds in turn. Each has its own stream of random numbers, so asking for more cells or more time
-// doesn't change the spikes so far.
+// Passes on each cell, and then its spikes. The cells take the kinds in turn. Each has its own
+// stream of random numbers, so asking for more cells or more time doesn't change the spikes so far.
 fn fire<E>(cells: Int, seconds: Seconds, seed: Int, emit: fn(Event) fails E) {
   bins = seconds * bins_per_second
   for index in 0..cells {
