@@ -1,12 +1,11 @@
 # Notes
 
 ## Open questions
-- Is `unit,Time` a heading? We look for `time` in lower case only, so that line is refused as
-  malformed.
-- Does "any precision" lift the limit of 64 KiB on a line? We keep the limit, since a line is held
-  whole and memory is capped. A longer line of times exits with 2, as one in a recording does.
-- `simulate --times` can write more than 10,000 cells, which `bin` then refuses. Should it stop at
-  that many? We let it write them.
+- Is rule 7 kept well enough for two files? They can't be replaced in one step. So both are written
+  out in full first, and then the CSV is put in place, and last the compressed file. A kill or a
+  disk fault between those two steps leaves the new CSV beside the old compressed file.
+- Should a name such as `=1+1` be marked, so that a spreadsheet doesn't run it as a formula? The
+  ticket gives just one rule for names, so we write it as it is.
 
 ## Rules that must always hold
 1. Decompressing gives me back every spike in its exact bin, and no spike that wasn't there.
@@ -21,6 +20,8 @@
 9. No spike vanishes silently: for each cell, the spikes read equal those written plus those
    reported as merged.
 10. Decompressing gives me back each cell's width, as well as its spikes.
+11. The CSV has every cell exactly once, with the same figures as the printed report.
+12. Asking for a CSV changes neither the compressed file nor the printed report.
 
 ## Other rules
 - A recording compresses to the same bytes on every processor, and on any number of cores.
@@ -40,7 +41,12 @@
 - The report is printed before the file is saved, so it only stands if the exit code is 0. If it
   can't be written, nothing is saved. But its reader may leave early, as `head` does. The same goes
   for what `bin --merge` prints.
+- The CSV is an output too. It can't be the input or the compressed file, which exits with 2, though
+  it and the compressed file may both be /dev/null. If either can't be written, neither is saved.
 - The same seed gives the same spikes, and asking for more cells or more time only adds to them.
+- A heading for `bin` may spell `time` in any mix of capitals.
+- A line of times has the same limit of 64 KiB as a recording's, however precise its time is.
+- `simulate --times` may write more cells than `bin` takes.
 - A time may have a sign or a capital E, and may start or end with its point. `-0.0` is zero, and
   isn't negative, but `-1e-99` is.
 - A width and `bin`'s seconds are just digits and at most one point, with no sign or exponent. Zeros
