@@ -22,9 +22,11 @@ pub fn Parser.parse(edit self, text: [u8]) -> Spike? {
   line = text.trim()
   if line.is_empty() or line.starts_with("#") { return none }
   (name, some(rest)) = line.cut(',') else fail Malformed {}
-  if replace(edit @may_be_heading, false) and rest.cut(',').0.contains("time") { return none }
+  if replace(edit @may_be_heading, false) and names_time(rest.cut(',').0) { return none }
   time = rest.trim().utf8() else fail Malformed {}
   Spike { name: name.trim(), time: decimal.split(time) else fail Malformed {} }
 }
+
+fn names_time(field: [u8]) -> Bool { field.lower_ascii().contains("time") }
 
 pub fn line_of(name: Str, micros: Size) -> Text { "{name},{decimal.text(micros, micro_places)}\n" }

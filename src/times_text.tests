@@ -19,10 +19,15 @@ test "a heading is skipped" {
   expect spikes("# rat 7\n\n{heading}\na,1") == ["a 1e0"]
 }
 
+test "a heading may have any mix of capitals, and a name keeps its own" {
+  heading = each("unit,Time", "Unit,Time", "UNIT,TIME", "Unit,Spike Time", "unit,tImEs")
+  expect spikes("{heading}\nTime,1") == ["Time 1e0"]
+  expect spikes("a,1\n{heading}") fails Malformed {}
+}
+
 test "only the first line can be a heading, and only by its second field" {
   expect spikes("time,1") == ["time 1e0"]
-  text =
-    each("a,1\nunit,time", "unit,time\nunit,time", "time", "time,unit", "a,1,time", "unit,Time")
+  text = each("a,1\nunit,time", "unit,time\nunit,time", "time", "time,unit", "a,1,time")
   expect spikes(text) fails Malformed {}
 }
 
