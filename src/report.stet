@@ -1,5 +1,6 @@
-// The table that sets what each cell's spikes cost beside what they'd cost from its rate alone.
-// Floats are fine here, since nothing in a file depends on them.
+// The table that sets what each cell's spikes cost beside what they'd cost from its rate alone,
+// and the same figures as CSV. Floats are fine here, since no compressed file depends on them.
+import csv
 import unicode
 import ./archive { Summary }
 import ./context_tree { Depth }
@@ -50,23 +51,61 @@ fn table_of(summaries: [Summary], depth: Depth) -> Text {
 }
 
 fn row(summary: Summary) -> List<Text> {
+  figures = figures_of(summary)
+  [
+    summary.cell.name,
+    summary.cell.bins.with_commas(),
+    summary.spikes.with_commas(),
+    figures.hz else "-",
+    figures.rate_only else "-",
+    figures.actual else "-",
+    figures.saved_percent.map(percent => "{percent}%") else "-",
+  ]
+}
+
+pub const csv_heading =
+  "cell,bins,width_ms,depth,spikes,hz,rate_only,actual,saved_percent,tree_full\n"
+
+pub fn csv_line(summary: Summary, depth: Depth) -> Text {
+  var line = ""
+  csv.add_exact_row(edit line, csv_row(summary, depth), ',', line_ending: :lf)
+  line
+}
+
+fn csv_row(summary: Summary, depth: Depth) -> List<Text> {
+  figures = figures_of(summary)
+  [
+    summary.cell.name,
+    "{summary.cell.bins}",
+    "{summary.cell.width}",
+    "{depth}",
+    "{summary.spikes}",
+    figures.hz else "",
+    figures.rate_only else "",
+    figures.actual else "",
+    figures.saved_percent else "",
+    if summary.filled_tree { "1" } else { "0" },
+  ]
+}
+
+// The digits that the table and the CSV share. A figure that would divide by zero is none.
+data Figures { hz: Text?, rate_only: Text?, actual: Text?, saved_percent: Text? }
+
+fn figures_of(summary: Summary) -> Figures {
   bins = summary.cell.bins
   spikes = summary.spikes
   rate_only = rate_only_bits(bins, spikes)
   actual = 8.0 * F64(summary.code_bytes)
-  [
-    summary.cell.name,
-    bins.with_commas(),
-    spikes.with_commas(),
-    ratio(
+  Figures {
+    hz: ratio(
       F64(spikes) * F64(micros_per_second),
       F64(bins) * F64(summary.cell.width.micros),
       places: 1,
     ),
-    ratio(rate_only, F64(spikes), places: 3),
-    ratio(actual, F64(spikes), places: 3),
-    ratio(100.0 * (rate_only - actual), rate_only, places: 1, unit: "%"),
-  ]
+    rate_only: ratio(rate_only, F64(spikes), places: 3),
+    actual: ratio(actual, F64(spikes), places: 3),
+    saved_percent: ratio(100.0 * (rate_only - actual), rate_only, places: 1),
+  }
 }
 
 // The bits that an ideal coder would need if it were told the train's exact rate and nothing else,
@@ -79,9 +118,9 @@ fn outcome_bits(times: Int, bins: Size) -> F64 {
   if times == 0 { 0.0 } else { F64(times) * (F64(bins) / F64(times)).log2() }
 }
 
-// A silent cell has no cost per spike, and shows a dash. A figure that rounds to zero has no sign.
-fn ratio(amount: F64, per: F64, places: Int, unit: Str = "") -> Text {
-  if per == 0.0 { return "-" }
+// A silent cell has no cost per spike. A figure that rounds to zero has no sign.
+fn ratio(amount: F64, per: F64, places: Int) -> Text? {
+  if per == 0.0 { return none }
   figure = (amount / per).to_fixed(places)
-  if figure.to_float() == 0.0 { "{figure.trim_prefix("-")}{unit}" } else { "{figure}{unit}" }
+  if figure.to_float() == 0.0 { figure.trim_prefix("-") } else { figure }
 }

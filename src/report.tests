@@ -1,4 +1,4 @@
-import ./train_text { Cell }
+import ./train_text { Cell, Name }
 import ./width { Micros, Width }
 
 fn summary(bins: Size, spikes: Size, code_bytes: Size, micros: Micros = 1000) -> Summary {
@@ -73,4 +73,51 @@ test "only a table with a cell that isn't at 1 ms shows widths" {
   text = report(summaries, 8)
   tables = text.lines().filter(line => line.starts_with("cell "))
   expect tables.map(line => line.contains("width")) == expected
+}
+
+test "lines of CSV, worked by hand" {
+  expect csv_line(summary(2000, 1000, 25), 32) == "a,2000,1,32,1000,500.0,2.000,0.200,90.0,0\n"
+  expect csv_line(summary(1000, 10, 11, 500), 0) == "a,1000,0.5,0,10,20.0,8.079,8.800,-8.9,0\n"
+  expect csv_line(summary(80_000, 40_000, 10_004), 8).ends_with(",2.001,0.0,0\n")
+  expect csv_line(Summary { ..summary(4, 2, 1, 1_000_000), filled_tree: true }, 64)
+    == "a,4,1000,64,2,0.5,2.000,4.000,-100.0,1\n"
+}
+
+test "a dash is an empty field in the CSV" {
+  expect csv_line(summary(0, 0, 0), 8) == "a,0,1,8,0,,,,,0\n"
+  expect csv_line(summary(10, 0, 1), 8) == "a,10,1,8,0,0.0,,,,0\n"
+  expect csv_line(summary(8, 8, 1), 8) == "a,8,1,8,8,1000.0,0.000,1.000,,0\n"
+}
+
+test "a name is quoted in the CSV if it has a comma or a quote, and loses nothing" {
+  (name, field) = each(
+    ("1,000", `"1,000"`),
+    (`a"b`, `"a""b"`),
+    (`"`, `""""`),
+    ("-", "-"),
+    ("4ms", "4ms"),
+    ("5%", "5%"),
+    ("=é;'", "=é;'"),
+  )
+  cell = Cell { name: Name.of(name) else panic("it's a name"), bins: 0 }
+  expect csv_line(Summary { cell }, 8) == "{field},0,1,8,0,,,,,0\n"
+}
+
+test "any cell's CSV is what you'd scrape from its table" (cell: Summary, depth: Depth) {
+  // A cell can't have more spikes than bins.
+  possible = Summary { ..cell, spikes: cell.spikes % (cell.cell.bins + 1) }
+  table = report([possible], depth)
+  var words: List<Text> = table.lines()[3].words().list().map(word => copy word)
+  if words.size == 7 { words.insert(2, "1ms") }
+
+  var fields: List<Text> = [words[0]]
+  for word in words[1..] {
+    fields.push(
+      if word == "-" { "" } else { word.replace(",", "").trim_suffix("ms").trim_suffix("%") }
+    )
+  }
+
+  fields.insert(3, "{depth}")
+  fields.push(if table.contains(" filled up") { "1" } else { "0" })
+  expect csv.rows(csv_line(possible, depth), ',') == [fields]
 }
