@@ -1,8 +1,10 @@
 // The `spikes` command. This is the only module that touches files.
 import cli
+import file_changes
+import file_details
 import io
 import system
-import ./archive
+import ./archive { Summary }
 import ./binning { Binner, Kept, Tally }
 import ./context_tree { Depth }
 import ./frames
@@ -41,6 +43,7 @@ data Bin {
 data Compress {
   out: cli.File,      // where to save the compressed file
   depth: Depth = 32,  // the most bins of history to use
+  csv: cli.File?,     // where to save the report's figures as well, as CSV
 }
 
 data Decompress {
@@ -54,14 +57,25 @@ Bin is cli.Cli {
   out as "-o --out FILE", seconds as "--seconds S", width as "--width MS"
 }
 
-Compress is cli.Cli { out as "-o --out FILE", depth as "-d --depth BINS" }
+Compress is cli.Cli {
+  out as "-o --out FILE", depth as "-d --depth BINS", csv as "--csv FILE"
+}
+
 Decompress is cli.Cli { out as "-o --out FILE" }
 
 data OutputIsInput {}
+data CsvIsOutput {}
 data TimesAreNotAFile {}
 
-// A file is only ever changed by a save, which happens whole or not at all.
-claim never uses files except [files.read, io.save_with]
+// A file is only ever changed by a save, which happens whole or not at all. A Writer can only
+// come from such a save.
+claim never uses files except [
+  files.read,
+  io.save_with,
+  file_changes.save_by_writer,
+  file_changes.Writer.add,
+  file_changes.Writer.sync,
+]
 
 fn simulate_cells(output: Path, options: Simulate) {
   io.save_with(output, write => {
@@ -122,28 +136,86 @@ fn write_line(line: Line, edit buffer: Text, write: fn([u8]) fails io.Error) {
   write(buffer)
 }
 
-// The report is printed within the save, so that a failure to print it keeps the old output.
-fn compress(input: Path, output: Path, depth: Depth) {
+// The report is printed within the save, so that a failure to print it keeps the old outputs.
+fn compress(input: Path, output: Path, csv: Path?, depth: Depth) {
   claim before io.save_with(saved, _, _) { io.is_same_file(input, saved) returned false }
+  claim before file_changes.save_by_writer(saved, _, _) {
+    io.is_same_file(input, saved) returned false
+  }
 
   if io.is_same_file(input, output) { fail OutputIsInput {} }
+  if csv is some(path) and io.is_same_file(input, path) { fail OutputIsInput {} }
   var reader: io.Reader? = io.reader(input)
-  io.save_with(output, write => {
-    var compressor = archive.Compressor(depth), report = Report(depth)
-    lines = reader.take() else panic("a file is filled only once")
-    lines.each_line(train_text.max_line_size, line => {
-      compressor.add_line(line, next => deliver(next, edit report, write))
+  if csv is some(path) {
+    save_with_csv(output, path, (write, write_csv) => {
+      write_csv(report.csv_heading)
+      write_compressed(reader.take(), depth, write, cell => write_csv(report.csv_line(cell, depth)))
+    })
+  } else {
+    io.save_with(output, write => write_compressed(reader.take(), depth, write, _ => {}))
+  }
+}
+
+// Two files can't be replaced in one step. So the output is written out in full before the CSV is
+// saved, and replaced after it. Then a file that can't be made, or doesn't fit, changes neither.
+fn save_with_csv<E>(
+  output: Path,
+  csv: Path,
+  fill: fn(fn([u8]) fails io.Error, fn([u8]) fails io.Error) fails E | io.Error,
+) {
+  // A Writer can't take /dev/null. A plain save does, and refuses anything else that isn't a file.
+  if io.stat(output) is some(found) and found.kind is not :file {
+    io.save_with(output, write => io.save_with(csv, write_csv => fill(write, write_csv)))
+    return
+  }
+
+  if is_same_place(output, csv) { fail CsvIsOutput {} }
+  file_changes.save_by_writer(output, (edit file) => {
+    io.save_with(csv, write_csv => {
+      fill(bytes => file.add(bytes), write_csv)
+      file.sync()
     })
 
-    compressor.finish(next => deliver(next, edit report, write))
-    print_report(report.finish())
+    // On a disk that ignores case, two new names only turn out to be one now.
+    if io.is_same_file(output, csv) { fail CsvIsOutput {} }
   })
 }
 
-fn deliver(output: archive.Output, edit report: Report, write: fn([u8]) fails io.Error) {
+// Neither file has to exist yet, even behind a link. Where a link leads is only compared.
+fn is_same_place(first: Path, second: Path) -> Bool {
+  one = file_details.resolve_link(first)
+  other = file_details.resolve_link(second)
+  io.is_same_file(first, second) or (io.is_within(one, other) and io.is_within(other, one))
+}
+
+fn write_compressed(
+  take reader: io.Reader?,
+  depth: Depth,
+  write: fn([u8]) fails io.Error,
+  add_to_csv: fn(Summary) fails io.Error,
+) {
+  var compressor = archive.Compressor(depth), report = Report(depth)
+  lines = take reader else panic("a file is filled only once")
+  lines.each_line(train_text.max_line_size, line => {
+    compressor.add_line(line, next => deliver(next, edit report, write, add_to_csv))
+  })
+
+  compressor.finish(next => deliver(next, edit report, write, add_to_csv))
+  print_report(report.finish())
+}
+
+fn deliver(
+  output: archive.Output,
+  edit report: Report,
+  write: fn([u8]) fails io.Error,
+  add_to_csv: fn(Summary) fails io.Error,
+) {
   match output {
     :bytes(bytes) => write(bytes)
-    :summary(summary) => report.add(summary, print_report)
+    :summary(summary) => {
+      add_to_csv(summary)
+      report.add(summary, print_report)
+    }
   }
 }
 
@@ -191,7 +263,8 @@ fn run(command: Command) {
   match command {
     :simulate(options) => simulate_cells(options.out.path(), options)
     :bin(times, options) => bin_times(times.path(), options.out.path(), options)
-    :compress(recording, options) => compress(recording.path(), options.out.path(), options.depth)
+    :compress(recording, options) =>
+      compress(recording.path(), options.out.path(), options.csv?.path(), options.depth)
     :decompress(file, options) => decompress(file.path(), options.out.path())
   }
 }
@@ -216,6 +289,8 @@ fn main() -> u8 {
       frames.Refusal(reason) => complain(refused, "the file is refused: {reason.message}")
       archive.Malformed(reason) => complain(refused, "the file is refused: {reason.message}")
       OutputIsInput(_) => complain(could_not_run, "the output would overwrite the input")
+      CsvIsOutput(_) =>
+        complain(could_not_run, "the CSV and the compressed file need different names")
       TimesAreNotAFile(_) =>
         complain(could_not_run, "the times have to be in a file, since they're read more than once")
       regroup.TimesChanged(_) => complain(could_not_run, "the times changed while they were read")

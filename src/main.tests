@@ -1,7 +1,7 @@
 // These tests run the real main on a simulated machine.
 import server/scenarios {
   CommandResult, check_all_or_nothing, check_concurrent, read_file, read_file_bytes, run_command,
-  start_command, write_file,
+  start_command, write_file, main_host,
 }
 
 const recording = "cell pairs 100\n10\n12\n30\n32\n50\n52\n70\n72\n90\n92\ncell quiet 40\n"
@@ -135,6 +135,8 @@ test "whatever fails, the output is the old one or the new one" with scenarios {
         "compress in -o old",
         "decompress packed -o old",
         "bin times -o old --seconds 3",
+        "compress in -o /dev/null --csv old",
+        "compress in -o old --csv /dev/null",
       )
     )
   })
@@ -252,5 +254,178 @@ test "simulated times bin to the simulated recording, less its silent cells" wit
     cells = read_file("cells") else panic("simulate saved nothing")
     expect cells.contains("cell sluggish-9 1000\ncell ")
     expect read_file("binned") == cells.replace("cell sluggish-9 1000\n", "")
+  })
+}
+
+const four_cells =
+  "cell b 501 4ms\n0\n1\n250\n500\ncell a,\"x\" 4000\n17\n42\ncell quiet 1000\ncell empty 0 0.5ms\n"
+
+const heading = "cell,bins,width_ms,depth,spikes,hz,rate_only,actual,saved_percent,tree_full\n"
+
+const four_cells_csv = heading + """
+  b,501,4,32,4,2.0,8.406,10.000,-19.0,0
+  "a,""x""\",4000,1,32,2,0.5,12.408,16.000,-28.9,0
+  quiet,1000,1,32,0,0.0,,,,0
+  empty,0,0.5,32,0,,,,,0
+
+  """
+
+test "the report is saved as CSV, which the next one replaces" with scenarios {
+  with_tool(() => {
+    write_file("cells", four_cells)
+    report = """
+      Bits per spike, from the firing rate only, and with 32 bins of history:
+
+      cell    bins  width  spikes   Hz  rate only  actual   saved
+      b        501    4ms       4  2.0      8.406  10.000  -19.0%
+      a,"x"  4,000    1ms       2  0.5     12.408  16.000  -28.9%
+      quiet  1,000    1ms       0  0.0          -       -       -
+      empty      0  0.5ms       0    -          -       -       -
+
+      """
+    expect run_command("compress cells -o packed --csv csv") == CommandResult { stdout: report }
+    expect read_file("csv") == four_cells_csv
+    expect run_command("decompress packed -o back") == CommandResult {}
+    expect read_file("back") == four_cells
+
+    expect run_command("compress back -o {each("again", "/dev/null")} --depth 8 --csv csv")
+      == CommandResult { stdout: report.replace("32 bins", "8 bins") }
+    expect read_file("csv") == four_cells_csv.replace(",32,", ",8,")
+  })
+}
+
+test "the CSV of no cells is just its heading" with scenarios {
+  with_tool(() => {
+    write_file("none", "# no cells\n")
+    report = """
+      Bits per spike, from the firing rate only, and with 32 bins of history:
+
+      cell  bins  spikes  Hz  rate only  actual  saved
+
+      """
+    expect run_command("compress none -o packed --csv old") == CommandResult { stdout: report }
+    expect read_file("old") == heading
+  })
+}
+
+test "the CSV gives the widths that the report leaves out" with scenarios {
+  with_tool(() => {
+    write_file("times", "Unit,Spike Time\n7,0.010\n3,0.0200\n7,0.0105\n7,0.5\n")
+    expect run_command("bin times -o cells --seconds 1 --merge")
+      == CommandResult { stdout: "7: merged 1 of 3 spikes\n" }
+
+    report = """
+      Bits per spike, from the firing rate only, and with 32 bins of history:
+
+      cell   bins  spikes   Hz  rate only  actual   saved
+      7     1,000       2  2.0     10.407  16.000  -53.7%
+      3     1,000       1  1.0     11.408  16.000  -40.3%
+
+      """
+    expect run_command("compress cells -o packed --csv csv") == CommandResult { stdout: report }
+    expect read_file("csv")
+      == heading
+        + "7,1000,1,32,2,2.0,10.407,16.000,-53.7,0\n3,1000,1,32,1,1.0,11.408,16.000,-40.3,0\n"
+  })
+}
+
+test "asking for a CSV changes neither the compressed file nor the report" with scenarios {
+  with_tool(() => {
+    expect run_command("simulate -o cells --cells 6 --seconds 2") == CommandResult {}
+    plain = run_command("compress cells -o plain")
+    expect plain.exit_code == 0
+    csv = each("csv", "/dev/null")
+    expect run_command("compress cells -o packed --csv {csv}") == plain
+    expect read_file_bytes("packed") == read_file_bytes("plain")
+    expect run_command("compress cells -o /dev/null --csv {csv}") == plain
+  })
+}
+
+test "--csv needs a file" with scenarios {
+  with_tool(() => {
+    ended = run_command("compress in -o old --csv")
+    expect ended.exit_code == 2 and ended.stdout == "" and ended.stderr.contains("--csv")
+    expect read_file("old") == "keep me"
+  })
+}
+
+test "the CSV is never saved over the input or the compressed file" with scenarios {
+  with_tool(() => {
+    expect run_command("compress in -o {each("old", "/dev/null")} --csv ./in")
+      == failure(2, "the output would overwrite the input")
+    for output in ["old", "new"] {
+      expect run_command("compress in -o {output} --csv ./{output}")
+        == failure(2, "the CSV and the compressed file need different names")
+    }
+
+    expect read_file("in") == recording and read_file("old") == "keep me"
+    expect read_file("new") is none
+  })
+}
+
+test "two new names that differ only in case aren't taken for two files" with scenarios {
+  with_tool(() => {
+    main_host().edit_disk(disk => { disk.ignores_case = true })
+    ended = run_command("compress in -o new --csv NEW")
+    expect ended.exit_code == 2 and ended.stderr.contains("need different names")
+  })
+}
+
+test "a bad recording or a missing folder leaves both old outputs alone" with scenarios {
+  with_tool(() => {
+    write_file("csv", "keep me too")
+    write_file("bad", "cell a 10\ncell b 10\n4\n4\n")
+    expect run_command("compress bad -o {each("old", "/dev/null")} --csv csv")
+      == failure(1, "line 4: each spike has to be in a later bin than the one before")
+    expect run_command("compress in -o x/old --csv csv")
+      == failure(2, "\"x/old\": no such file or folder")
+    expect run_command("compress in -o old --csv x/csv")
+      == failure(2, "\"x/csv\": no such file or folder")
+    expect read_file("old") == "keep me" and read_file("csv") == "keep me too"
+  })
+}
+
+test "wherever the disk fills up, both outputs are old or both are new" with scenarios {
+  with_tool(() => {
+    write_file("cells", four_cells)
+    expect run_command("compress cells -o plain").exit_code == 0
+    packed = read_file_bytes("plain") else panic("compress saved nothing")
+    write_file("csv", "keep me too")
+
+    room = each(0..40) * 10
+    main_host().edit_disk(disk => { disk.free_bytes = room })
+    ended = run_command("compress cells -o old --csv csv")
+    if room >= packed.size + four_cells_csv.size {
+      expect ended.exit_code == 0
+      expect read_file_bytes("old") == packed and read_file("csv") == four_cells_csv
+    } else {
+      expect ended.exit_code == 2 and ended.stderr.contains("the disk is full")
+      expect read_file("old") == "keep me" and read_file("csv") == "keep me too"
+    }
+  })
+}
+
+test "a reader that leaves the report unread doesn't cut the CSV short" with scenarios {
+  with_tool(() => {
+    write_file("cells", four_cells)
+    command = start_command("compress cells -o packed --csv csv")
+    command.close_output()
+    expect command.wait_for_exit(1s) == 0 and command.stderr() == ""
+    expect read_file("csv") == four_cells_csv
+  })
+}
+
+test "two depths that are tried at once leave the CSV of one of them" with scenarios {
+  with_tool(() => {
+    check_concurrent("compress in -o one --csv csv -d 1", "compress in -o /dev/null --csv csv")
+  })
+}
+
+// They're replaced one after the other, so a kill can come between them.
+test "whatever fails, the CSV and the compressed file are each the old one or the new one"
+    with scenarios {
+  with_tool(() => {
+    write_file("csv", "keep me too")
+    check_all_or_nothing("compress in -o old --csv csv", ignored_files: [each("csv", "old")])
   })
 }
