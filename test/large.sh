@@ -8,6 +8,21 @@ round_trip() {
   cmp "$1" restored
 }
 
+# Follows a round trip of cells at 1 ms. The CSV has to be what you'd scrape from the report, and
+# change nothing else.
+expect_csv() {
+  "$PROGRAM" compress "$1" -o again --depth "$2" --csv csv | cmp - report
+  cmp again packed
+  awk -v depth="$2" -v OFS=, '
+    BEGIN { print "cell,bins,width_ms,depth,spikes,hz,rate_only,actual,saved_percent,tree_full" }
+    NR == FNR { if (/^The tree for/) full[$4] = 1; next }
+    NF == 7 {
+      gsub(/[,%]/, "")
+      for (at = 4; at <= 7; at++) if ($at == "-") $at = ""
+      print $1, $2, 1, depth, $3, $4, $5, $6, $7, full[$1] + 0
+    }' report report | cmp - csv
+}
+
 expect_saving() {
   awk -v cell="$1" -v low="$2" -v high="$3" \
     '$1 == cell && $7 + 0 >= low && $7 + 0 <= high { found = 1 } END { exit !found }' report ||
@@ -36,6 +51,7 @@ awk 'BEGIN {
 round_trip noise 64
 grep -q 'The tree for noise filled up' report
 expect_saving noise -0.1 0.1
+expect_csv noise 64
 
 # The predictions are part of the format. If this changes, so must the version in src/frames.stet.
 test "$(cksum < packed)" = "2006197155 250134"
@@ -59,3 +75,10 @@ expect_plain_file deep 64 "642935204 197791"
 # More than one batch.
 "$PROGRAM" simulate -o many --cells 100 --seconds 300
 expect_plain_file many 21 "2230507387 535906"
+expect_csv many 21
+
+# More than one table.
+"$PROGRAM" simulate -o crowd --cells 20001 --seconds 1
+round_trip crowd 2
+expect_csv crowd 2
+test "$(wc -l < csv)" -eq 20002

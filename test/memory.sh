@@ -35,6 +35,9 @@ expect_capped "cells with no bins" 24 32
 repeat 30000 "cell $(printf %0255d 0) 1" > short
 repeat 100000 "cell $(printf %0255d 0) 1" > long
 expect_capped "cells with the longest names" 24 32
+short=$(peak compress short -o short.spk --csv csv)
+long=$(peak compress long -o long.spk --csv csv)
+compare "saving their CSV" "$short" "$long" 24
 
 for _ in $(seq 130); do echo "cell busy 15000"; seq 0 14999; done > short
 cat short short short > long

@@ -24,12 +24,28 @@ test ! -e binned
 
 # A report that can't be written is a failure, so the old output has to stay.
 if [ -c /dev/full ]; then
-  echo "keep me" > old
-  for command in "compress in" "bin times --seconds 1 --merge"; do
+  echo "keep me" | tee old > old.csv
+  for command in "compress in" "compress in --csv old.csv" "bin times --seconds 1 --merge"; do
     code=0
     "$PROGRAM" $command -o old > /dev/full 2> err || code=$?
     test "$code" = 2
     grep -q 'the disk is full' err
     echo "keep me" | cmp - old
+    cmp old old.csv
   done
 fi
+
+# A link doesn't make the CSV another file, even if it leads to one that's yet to be made.
+ln -s in to_in
+ln -s new to_new
+for outputs in "-o new --csv to_in" "-o new --csv to_new" "-o to_new --csv new"; do
+  code=0
+  "$PROGRAM" compress in $outputs 2> err || code=$?
+  test "$code" = 2
+  grep -q -e 'overwrite the input' -e 'different names' err
+  test ! -e new
+done
+cmp in out
+
+"$PROGRAM" compress in -o to_new --csv csv
+cmp packed new
