@@ -163,6 +163,9 @@ fn save_with_csv<E>(
   csv: Path,
   fill: fn(fn([u8]) fails io.Error, fn([u8]) fails io.Error) fails E | io.Error,
 ) {
+  // The CSV's is the only save that a failure can follow.
+  claim every io.save_with(saved, _, _) returned _ { succeeds or saved == csv }
+
   // A Writer can't take /dev/null. A plain save does, and refuses anything else that isn't a file.
   if io.stat(output) is some(found) and found.kind is not :file {
     io.save_with(output, write => io.save_with(csv, write_csv => fill(write, write_csv)))
@@ -278,7 +281,9 @@ fn complain(exit_code: u8, message: Str) -> u8 {
 
 fn main() -> u8 {
   // Nothing fails once the output has been saved, since it's too late to keep the old one.
-  claim if io.save_with returned _ { result == 0 }
+  // The CSV comes first, so a failure can follow its save.
+  claim not io.save_with returned _ or result == 0 or save_with_csv failed _
+  claim if file_changes.save_by_writer returned _ { result == 0 }
 
   command = cli.read<Command>("spikes") catch e { return cli.report(e) }
   run(command) catch failure {

@@ -88,6 +88,25 @@ fn csv_row(summary: Summary, depth: Depth) -> List<Text> {
   ]
 }
 
+// A cell has the same name, counts and figures in both, apart from commas, dashes and the %.
+pub proof fn csv_matches_table(summary: Summary, depth: Depth) {
+  claim says_the_same(row(summary), csv_row(summary, depth), summary)
+}
+
+spec fn says_the_same(shown: [Text], saved: [Text], summary: Summary) -> Bool {
+  shown.size == 7
+    and saved.size == 10
+    and saved[0] == shown[0]
+    and shown[1] == summary.cell.bins.with_commas()
+    and saved[1] == "{summary.cell.bins}"
+    and shown[2] == summary.spikes.with_commas()
+    and saved[4] == "{summary.spikes}"
+    and (every at in 3..6 {
+      saved[at + 2] == shown[at] or (saved[at + 2] == "" and shown[at] == "-")
+    })
+    and (shown[6] == "{saved[8]}%" or (saved[8] == "" and shown[6] == "-"))
+}
+
 // The digits that the table and the CSV share. A figure that would divide by zero is none.
 data Figures { hz: Text?, rate_only: Text?, actual: Text?, saved_percent: Text? }
 
