@@ -43,6 +43,9 @@
   for what `bin --merge` prints.
 - The CSV is an output too. It can't be the input or the compressed file, which exits with 2, though
   it and the compressed file may both be /dev/null. If either can't be written, neither is saved.
+- On a disk that ignores case, two new names for those that differ only in case are found out late.
+  The exit code is 2, and the CSV is left under that name.
+- A name that starts with a byte-order mark is quoted in the CSV too, so that no reader drops it.
 - The same seed gives the same spikes, and asking for more cells or more time only adds to them.
 - A heading for `bin` may spell `time` in any mix of capitals.
 - A line of times has the same limit of 64 KiB as a recording's, however precise its time is.
