@@ -127,6 +127,7 @@ test "a missing file or a wrong option exits with 2" with scenarios {
 }
 
 test "whatever fails, the output is the old one or the new one" with scenarios {
+  set_time_limit(120s)
   with_tool(() => {
     _ = compressed_recording()
     check_all_or_nothing(
