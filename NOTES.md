@@ -1,11 +1,7 @@
 # Notes
 
 ## Open questions
-- Is rule 7 kept well enough for two files? They can't be replaced in one step. So both are written
-  out in full first, and then the CSV is put in place, and last the compressed file. A kill or a
-  disk fault between those two steps leaves the new CSV beside the old compressed file.
-- Should a name such as `=1+1` be marked, so that a spreadsheet doesn't run it as a formula? The
-  ticket gives just one rule for names, so we write it as it is.
+None.
 
 ## Rules that must always hold
 1. Decompressing gives me back every spike in its exact bin, and no spike that wasn't there.
@@ -43,6 +39,8 @@
   for what `bin --merge` prints.
 - The CSV is an output too. It can't be the input or the compressed file, which exits with 2, though
   it and the compressed file may both be /dev/null. If either can't be written, neither is saved.
+- A kill or a disk fault between the two saves may leave the new CSV beside the old compressed file.
+- A name such as `=1+1` goes into the CSV as it's written, though a spreadsheet may run it.
 - On a disk that ignores case, two new names for those that differ only in case are found out late.
   The exit code is 2, and the CSV is left under that name.
 - A name that starts with a byte-order mark is quoted in the CSV too, so that no reader drops it.
