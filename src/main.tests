@@ -430,3 +430,34 @@ test "whatever fails, the CSV and the compressed file are each the old one or th
     check_all_or_nothing("compress in -o old --csv csv", ignored_files: [each("csv", "old")])
   })
 }
+
+test "times whose lines end in a lone CR keep their spikes" with scenarios {
+  with_tool(() => {
+    write_file("times", "unit,time\ra,0.1\ra,0.2\rb,0.3\r")
+    expect run_command("bin times -o old --seconds 1") == CommandResult {}
+    expect read_file("old") == "cell a 1000\n100\n200\ncell b 1000\n300\n"
+
+    write_file("times", "unit,time\ra,0.1\ra,0.1004\ra,0.2\rb,0.3\r")
+    expect run_command("bin times -o cells --seconds 1 --merge")
+      == CommandResult { stdout: "a: merged 1 of 3 spikes\n" }
+    expect read_file("cells") == read_file("old")
+  })
+}
+
+test "a recording whose lines end in a lone CR keeps its spikes" with scenarios {
+  with_tool(() => {
+    write_file("cells", "# my cells\rcell a 100\r3\r7\r")
+    expect run_command("compress cells -o packed").exit_code == 0
+    expect run_command("decompress packed -o back") == CommandResult {}
+    expect read_file("back") == "cell a 100\n3\n7\n"
+  })
+}
+
+test "LF, CR LF and a lone CR each count as one line" with scenarios {
+  with_tool(() => {
+    write_file("times", "unit,time\r\na,0.5\rb,0.1\n\ra,0.4\r")
+    expect run_command("bin times -o old --seconds 1")
+      == failure(1, "line 5: the time is in an earlier bin than this cell's last spike")
+    expect read_file("old") == "keep me"
+  })
+}
