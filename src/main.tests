@@ -461,3 +461,51 @@ test "LF, CR LF and a lone CR each count as one line" with scenarios {
     expect read_file("old") == "keep me"
   })
 }
+
+type Sample = spike | comment | blank | heading | mistake | longest | too_long
+
+table Ending | text: Str {
+  lf         | "\n"
+  cr_lf      | "\r\n"
+  cr         | "\r"
+}
+
+// `number` makes each spike later than those on earlier lines.
+fn Sample.text(self, number: Int, is_times: Bool) -> Text {
+  match self {
+    :spike => if is_times { "a,{number}" } else { "{number}" }
+    :comment => "# a note"
+    :blank => ""
+    :heading => if is_times { "unit,time" } else { "cell a 10000" }
+    :mistake => "oops"
+    :longest => "#".repeat(65_536)
+    :too_long => "#".repeat(65_537)
+  }
+}
+
+// Returns all that a user sees of a command that reads `text`.
+fn outcome(text: Str, is_times: Bool) -> (CommandResult, List<u8>?) {
+  write_file("text", text)
+  write_file("old", "keep me")
+  command = if is_times { "bin --seconds 10000" } else { "compress" }
+  (run_command("{command} text -o old"), read_file_bytes("old"))
+}
+
+test "how the lines end never changes the result" (drawn: List<(Sample, Ending)>, is_times: Bool)
+    with scenarios {
+  with_tool(() => {
+    var plain = "", mixed = ""
+    for number, (sample, ending) in [(Sample.heading, Ending.cr)] + drawn {
+      line = sample.text(number, is_times)
+      plain.add("{line}\n")
+      mixed.add(line)
+
+      // An LF straight after a CR would be part of that line's ending.
+      mixed.add(if mixed.ends_with("\r") and ending is :lf { "\r\n" } else { ending.text })
+    }
+
+    expected = outcome(plain, is_times)
+    expect outcome(mixed, is_times) == expected
+    expect outcome(plain.trim_suffix("\n"), is_times) == expected
+  })
+}
