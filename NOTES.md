@@ -18,6 +18,7 @@ None.
 10. Decompressing gives me back each cell's width, as well as its spikes.
 11. The CSV has every cell exactly once, with the same figures as the printed report.
 12. Asking for a CSV changes neither the compressed file nor the printed report.
+13. How my lines end never changes the result.
 
 ## Other rules
 - A recording compresses to the same bytes on every processor, and on any number of cores.

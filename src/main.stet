@@ -9,6 +9,7 @@ import ./binning { Binner, Kept, Tally }
 import ./context_tree { Depth }
 import ./frames
 import ./grid { Grid, Length }
+import ./lines
 import ./regroup { Regrouper }
 import ./report { Report }
 import ./retina
@@ -123,11 +124,24 @@ fn write_binned(times: io.File, options: Bin, write: fn([u8]) fails io.Error) ->
 
 fn read_times<E>(times: io.File, options: Bin, keep: fn(Kept) fails E) -> List<Tally> {
   var binner = Binner(Grid { length: options.seconds, width: options.width }, options.merge)
-  times.each_line(train_text.max_line_size, line => {
+  each_line(times.reader(), line => {
     if binner.add_line(line) is some(spike) { keep(spike) }
   })
 
   binner.tallies()
+}
+
+fn each_line<E>(take input: io.Reader, handle: fn([u8]) fails E | io.Error) {
+  var splitter = lines.Splitter()
+  while input.fill(1) > 0 {
+    splitter.feed(input.buffered(), handle) catch lines.TooLong(line) {
+      fail io.Error { path: input.name, reason: :too_large, line_number: line.number }
+    }
+
+    input.skip(input.buffered().size)
+  }
+
+  splitter.finish(handle)
 }
 
 fn write_line(line: Line, edit buffer: Text, write: fn([u8]) fails io.Error) {
@@ -198,8 +212,8 @@ fn write_compressed(
   add_to_csv: fn(Summary) fails io.Error,
 ) {
   var compressor = archive.Compressor(depth), report = Report(depth)
-  lines = take reader else panic("a file is filled only once")
-  lines.each_line(train_text.max_line_size, line => {
+  recording = take reader else panic("a file is filled only once")
+  each_line(recording, line => {
     compressor.add_line(line, next => deliver(next, edit report, write, add_to_csv))
   })
 

@@ -509,3 +509,13 @@ test "how the lines end never changes the result" (drawn: List<(Sample, Ending)>
     expect outcome(plain.trim_suffix("\n"), is_times) == expected
   })
 }
+
+test "a line may have 64 KiB besides its ending, and a file any number of lines" with scenarios {
+  with_tool(() => {
+    (ending, is_times) = (each(Ending.all).text, each(false, true))
+    start = "# a note{ending}".repeat(10_000)
+    expect outcome(start + "#".repeat(65_536) + ending, is_times).0.exit_code == 0
+    expect outcome(start + "#".repeat(65_537) + ending, is_times)
+      == (failure(2, "\"text\": line 10001 is too long"), copy "keep me".bytes)
+  })
+}

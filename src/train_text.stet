@@ -9,9 +9,6 @@
 // Blank lines, and lines that start with #, are skipped.
 import ./width { Width, one_ms }
 
-// A line is held in memory whole, so it needs a limit.
-pub const max_line_size = 1 << 16
-
 const max_name_size = 255
 
 pub type Name = Text where is_name(it)

@@ -1,0 +1,53 @@
+// Cuts times or a recording into lines, a piece at a time.
+//
+// LF, CR LF and a lone CR each end one line, in any mix, where std's readers pass over a lone CR.
+// A byte-order mark before the first line is dropped.
+
+// A line is held in memory whole, so it needs a limit. Its ending doesn't count.
+const default_max_size = 1 << 16
+
+const endings = ascii_set("\r\n")
+const byte_order_mark = "\u{feff}"
+
+pub data TooLong { number: Size }
+
+// `line` is what has come of the line with that `number`.
+pub type Splitter {
+  max_size: Size,
+  number: Size = 1,
+  line: List<u8> = [],
+  follows_cr: Bool = false,
+}
+
+pub fn Splitter.new(max_size: Size = default_max_size) -> Splitter { Splitter { max_size } }
+
+// Takes the text's next bytes, and passes on each line that they end.
+pub fn Splitter.feed<E>(edit self, piece: [u8], emit: fn([u8]) fails E | TooLong) {
+  var rest = piece
+  while not rest.is_empty() {
+    if replace(edit @follows_cr, false) and rest[0] == '\n' { rest = rest[1..] }
+    end = rest.find_in_or_end(endings)
+    @hold(rest[..end])
+    if end == rest.size { break }
+
+    emit(@line)
+    @line.clear()
+    @number += 1
+    @follows_cr = rest[end] == '\r'
+    rest = rest[end + 1..]
+  }
+}
+
+// Passes on a last line that has no ending.
+pub fn Splitter.finish<E>(take self, emit: fn([u8]) fails E) {
+  if not @line.is_empty() { emit(@line) }
+}
+
+fn Splitter.hold(edit self, bytes: [u8]) {
+  @line.extend(bytes)
+  if @number == 1 and @line.starts_with(byte_order_mark) {
+    @line.remove_range(0, byte_order_mark.size)
+  }
+
+  if @line.size > @max_size { fail TooLong { number: @number } }
+}
