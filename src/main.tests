@@ -519,3 +519,34 @@ test "a line may have 64 KiB besides its ending, and a file any number of lines"
       == (failure(2, "\"text\": line 10001 is too long"), copy "keep me".bytes)
   })
 }
+
+test "a spike that looks like a comment is refused" with scenarios {
+  with_tool(() => {
+    (times, number) = each(("#1,0.1\n#2,0.2\nb,0.3\n", 1), ("# a,0.05\nb,0.3\n#1,0.1\n#2,0.2\n", 3))
+    write_file("times", times)
+    expect run_command("bin times -o old --seconds 1") == failure(
+      1,
+      "line {number}: a cell's name can't start with # "
+        + "(rename the cell, or put a space after the # for a comment)",
+    )
+    expect read_file("old") == "keep me"
+  })
+}
+
+test "a spike that looks like a heading is refused" with scenarios {
+  with_tool(() => {
+    write_file("times", "a,0.1 # first time\na,0.2\n")
+    expect run_command("bin times -o old --seconds 1")
+      == failure(1, "line 1: expected `NAME,TIME`, with the time in seconds")
+    expect read_file("old") == "keep me"
+  })
+}
+
+test "real comments and headings are still skipped, and a name may have a # in it" with scenarios {
+  with_tool(() => {
+    write_file("times", "#unit,time\n# a,0.1\nunit,Time (s)\na#1,0.1\na#1,0.1\n")
+    expect run_command("bin times -o cells --seconds 1 --merge")
+      == CommandResult { stdout: "a#1: merged 1 of 2 spikes\n" }
+    expect read_file("cells") == "cell a#1 1000\n100\n"
+  })
+}
