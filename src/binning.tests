@@ -97,3 +97,30 @@ test "any times are binned as they would be if each cell's were collected first"
   expect binned(times, true) == (recording, report)
   expect (refusal(times, false) is none) == report.is_empty()
 }
+
+// The parts of a line that someone could mean as a spike. Its name is one word.
+type Piece = Int where 0 <= it < 6
+
+const name_pieces: List<Text> = ["#", "a", "1", "time", "é", "-"]
+const numbers: List<Text> = ["0", "1.5", ".5", "+2.", "-0", "43E-3"]
+
+test "a line that reads as a spike is kept in its own cell, or refused" (
+  first: Piece,
+  others: List<Piece>,
+  number: Piece,
+) {
+  name = ([first] + others).map(piece => name_pieces[piece]).join("")
+  space = each("", " \t")
+  line = "{space}{name}{each("", " ")},{space}{numbers[number]}{space}"
+
+  // After a # a remark makes a comment of it. Otherwise it's still a spike, and never a heading.
+  remark = if name.starts_with("#") { "" } else { each("", "# first time", "TIME", ",time") }
+  before = each("", "# rat 7\n\n", "unit,time\n", "b,0\n")
+  times = before + line + remark
+  if refusal(times, true) is some((line_number, _)) {
+    expect line_number == before.count("\n") + 1
+    expect name.starts_with("#") or name.size > 255 or not remark.is_empty()
+  } else {
+    expect binned(times, true).0.contains("cell {name} ")
+  }
+}
