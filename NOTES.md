@@ -19,12 +19,13 @@ None.
 11. The CSV has every cell exactly once, with the same figures as the printed report.
 12. Asking for a CSV changes neither the compressed file nor the printed report.
 13. How my lines end never changes the result.
+14. Every line that reads as a spike is kept in its own cell, reported as merged, or refused.
 
 ## Other rules
 - A recording compresses to the same bytes on every processor, and on any number of cores.
 - Each cell gets a new tree, and the bins before its first count as silent.
-- Blank lines and lines that start with # are skipped. Decompression restores names, lengths, widths
-  and spikes, but not comments, spacing or needless zeros.
+- In a recording, blank lines and lines that start with # are skipped. Decompression restores names,
+  lengths, widths and spikes, but not comments, spacing or needless zeros.
 - In a recording, two spikes in one bin, spikes out of order and a spike past the last bin are
   refused, and never merged, sorted or dropped.
 - A cell's name is one word of up to 255 bytes of UTF-8, with no control characters. Names may repeat.
@@ -54,6 +55,6 @@ None.
 - A width and `bin`'s seconds are just digits and at most one point, with no sign or exponent. Zeros
   count as decimals, so `4.0000` isn't a width.
 - With `--merge`, a cell's times within one bin may come in any order.
-- Times with no spikes give an empty recording. A name that starts with # makes its line a comment.
+- Times with no spikes give an empty recording.
 - `bin` exits with 2 if it finds that its input changed while it was being read.
 - A program from before widths refuses a compressed cell that isn't at 1 ms, as damaged.

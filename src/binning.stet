@@ -10,6 +10,7 @@ const max_cells = 10_000
 pub table Mistake | message: Str {
   bad_line        | "expected `NAME,TIME`, with the time in seconds"
   bad_name        | "a cell's name is one word of up to 255 bytes of UTF-8, with no control characters"
+  leading_hash    | "a cell's name can't start with # (rename the cell, or put a space after the # for a comment)"
   negative        | "the time is negative"
   past_the_end    | "the time is at or past the end of the recording (see --seconds)"
   out_of_order    | "the time is in an earlier bin than this cell's last spike"
@@ -74,8 +75,13 @@ pub fn Binner.new(bins: Grid, may_merge: Bool) -> Binner { Binner { grid: bins, 
 // Returns none for a line that's skipped, or a spike that's merged.
 pub fn Binner.add_line(edit self, text: [u8]) -> Kept? {
   @line_number += 1
-  spike = @parser.parse(text) catch _ {
-    fail InvalidLine { number: @line_number, mistake: :bad_line }
+  spike = @parser.parse(text) catch failure {
+    mistake: Mistake = match failure {
+      times_text.Malformed(_) => :bad_line
+      times_text.SpikeOrComment(_) => :leading_hash
+    }
+
+    fail InvalidLine { number: @line_number, mistake }
   }
 
   @add(try spike) catch mistake { fail InvalidLine { number: @line_number, mistake } }

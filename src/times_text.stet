@@ -5,13 +5,16 @@
 //   sluggish-1, 4.2e-02
 //
 // Blank lines, and lines that start with #, are skipped. So is the first other line, if it's a
-// heading.
+// heading. But a line that reads as a spike is never skipped.
 import decimal { Written }
 import ./grid { micro_places }
 
 pub data Spike { name: [u8], time: Written }
 
 pub data Malformed {}
+
+// A line such as `#1,0.1`, which could be either.
+pub data SpikeOrComment {}
 
 pub type Parser { may_be_heading: Bool = true }
 
@@ -20,13 +23,28 @@ pub fn Parser.new() -> Parser { Parser {} }
 // Returns none for a line that's skipped.
 pub fn Parser.parse(edit self, text: [u8]) -> Spike? {
   line = text.trim()
-  if line.is_empty() or line.starts_with("#") { return none }
+  if line.is_empty() { return none }
+  if line.starts_with("#") {
+    if reads_as_spike(line) { fail SpikeOrComment {} }
+    return none
+  }
+
   (name, some(rest)) = line.cut(',') else fail Malformed {}
   if replace(edit @may_be_heading, false) and names_time(rest.cut(',').0) { return none }
-  time = rest.trim().utf8() else fail Malformed {}
-  Spike { name: name.trim(), time: decimal.split(time) else fail Malformed {} }
+  Spike { name: name.trim(), time: parse_time(rest) else fail Malformed {} }
 }
 
-fn names_time(field: [u8]) -> Bool { field.lower_ascii().contains("time") }
+fn reads_as_spike(line: [u8]) -> Bool {
+  (name, some(rest)) = line.cut(',') else return false
+  name.words().count() == 1 and parse_time(rest) is not none
+}
+
+fn parse_time(field: [u8]) -> Written? { decimal.split(try field.trim().utf8()) }
+
+// A field that starts like a number is a time, whatever follows it.
+fn names_time(field: [u8]) -> Bool {
+  if field.trim().first() is some('0'..='9' | '+' | '-' | '.') { return false }
+  field.lower_ascii().contains("time")
+}
 
 pub fn line_of(name: Str, micros: Size) -> Text { "{name},{decimal.text(micros, micro_places)}\n" }

@@ -31,6 +31,23 @@ test "only the first line can be a heading, and only by its second field" {
   expect spikes(text) fails Malformed {}
 }
 
+test "a line that starts with # is a comment, unless it's one word, a comma and a number" {
+  for line in [
+    "#", "# a,0.1", "#\ta,0.1", "#unit,time", "#a b,1", "#a,1 s", "#a,1,2", "#a,", "#1",
+  ] {
+    expect spikes("{line}\nunit,time\na,1") == ["a 1e0"]
+  }
+
+  for line in ["#1,0.1", "#a , -1e3", " #a,\t.5 ", "##,1", "#,1", "# ,1"] {
+    expect spikes(line) fails SpikeOrComment {}
+  }
+}
+
+test "a second field that starts like a number doesn't make a heading" {
+  expect spikes("a,{each("", " ")}{each("0", "9", "+", "-", ".")}time") fails Malformed {}
+  expect spikes("1,(time)\na,1") == ["a 1e0"]
+}
+
 test "a time has to be one decimal number" {
   line = each(
     "a",
