@@ -550,3 +550,30 @@ test "real comments and headings are still skipped, and a name may have a # in i
     expect read_file("cells") == "cell a#1 1000\n100\n"
   })
 }
+
+test "joining two files of times doesn't split a cell at a byte-order mark" with scenarios {
+  with_tool(() => {
+    write_file("times", "a,0.1\n\u{feff}a,0.2\na,0.3\n")
+    expect run_command("bin times -o cells --seconds 1") == CommandResult {}
+    expect read_file("cells") == "cell a 1000\n100\n200\n300\n"
+
+    write_file("times", "\u{feff}a,0.1\n\u{feff}a,0.1005\na,0.3\n")
+    expect run_command("bin times -o cells --seconds 1 --merge")
+      == CommandResult { stdout: "a: merged 1 of 3 spikes\n" }
+  })
+}
+
+test "joined recordings may have a byte-order mark, and mixed endings" with scenarios {
+  with_tool(() => {
+    write_file("cells", "# my cells\rcell a 100\r3\r\n# a note\r7\n\u{feff}cell b;2 100\r50\r")
+    report = """
+      Bits per spike, from the firing rate only, and with 32 bins of history:
+
+      cell  bins  spikes    Hz  rate only  actual   saved
+      a      100       2  20.0      7.072  12.000  -69.7%
+      b;2    100       1  10.0      8.079  16.000  -98.0%
+
+      """
+    expect run_command("compress cells -o packed") == CommandResult { stdout: report }
+  })
+}
