@@ -510,6 +510,26 @@ test "how the lines end never changes the result" (drawn: List<(Sample, Ending)>
   })
 }
 
+// Each file that holds nothing but its mark adds one more to the next line.
+type MarkCount = Int where 0 <= it <= 2
+
+test "marks at the start of lines never change the result" (
+  drawn: List<(MarkCount, Sample)>,
+  ending: Ending,
+  is_times: Bool,
+) with scenarios {
+  with_tool(() => {
+    var plain = "", marked = ""
+    for number, (marks, sample) in [(0, Sample.heading)] + drawn {
+      line = sample.text(number, is_times) + ending.text
+      plain.add(line)
+      marked.add("\u{feff}".repeat(marks) + line)
+    }
+
+    expect outcome(marked + each("", "\u{feff}"), is_times) == outcome(plain, is_times)
+  })
+}
+
 test "a line may have 64 KiB besides its ending, and a file any number of lines" with scenarios {
   with_tool(() => {
     (ending, is_times) = (each(Ending.all).text, each(false, true))
