@@ -45,6 +45,8 @@ None.
 - A name such as `=1+1` goes into the CSV as it's written, though a spreadsheet may run it.
 - On a disk that ignores case, two new names for those that differ only in case are found out late.
   The exit code is 2, and the CSV is left under that name.
+- Several byte-order marks at the start of a line are all ignored, and don't count toward its
+  64 KiB. One anywhere else, even after a space, is an ordinary character.
 - A name that starts with a byte-order mark is quoted in the CSV too, so that no reader drops it.
 - The same seed gives the same spikes, and asking for more cells or more time only adds to them.
 - A heading for `bin` may spell `time` in any mix of capitals.

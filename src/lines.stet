@@ -1,9 +1,9 @@
 // Cuts times or a recording into lines, a piece at a time.
 //
 // LF, CR LF and a lone CR each end one line, in any mix, where std's readers pass over a lone CR.
-// A byte-order mark before the first line is dropped.
+// Byte-order marks are dropped from the start of every line, since joining files leaves them there.
 
-// A line is held in memory whole, so it needs a limit. Its ending doesn't count.
+// A line is held in memory whole, so it needs a limit. Its marks and its ending don't count.
 const default_max_size = 1 << 16
 
 const endings = ascii_set("\r\n")
@@ -45,9 +45,8 @@ pub fn Splitter.finish<E>(take self, emit: fn([u8]) fails E) {
 
 fn Splitter.hold(edit self, bytes: [u8]) {
   @line.extend(bytes)
-  if @number == 1 and @line.starts_with(byte_order_mark) {
-    @line.remove_range(0, byte_order_mark.size)
-  }
-
+  var start = 0
+  while @line[start..].starts_with(byte_order_mark) { start += byte_order_mark.size }
+  if start > 0 { @line.remove_range(0, start) }
   if @line.size > @max_size { fail TooLong { number: @number } }
 }

@@ -11,13 +11,17 @@ fn split(pieces: [[u8]], max_size: Size) -> (List<List<u8>>, Size?) {
 
 // The same, from the whole text at once.
 fn model(text: [u8], max_size: Size) -> (List<List<u8>>, Size?) {
-  var all = text.replace("\r\n", "\n").replace("\r", "\n").split('\n').map(line => copy line)
+  var all = text.replace("\r\n", "\n").replace("\r", "\n").split('\n').map(unmarked)
   if all[all.size - 1].is_empty() { _ = all.pop() }
   long = all.find_where(line => line.size > max_size) else return (all, none)
   (copy all[..long], long + 1)
 }
 
-const parts: List<Text> = ["\n", "\r", "x", "yz"]
+fn unmarked(line: [u8]) -> List<u8> {
+  if line.strip_prefix("\u{feff}") is some(rest) { unmarked(rest) } else { copy line }
+}
+
+const parts: List<Text> = ["\n", "\r", "x", "yz", "\u{feff}"]
 
 test "every short text has the model's lines, wherever it's cut into pieces" {
   var texts: List<Text> = [""]
@@ -31,11 +35,6 @@ test "every short text has the model's lines, wherever it's cut into pieces" {
       }
     }
   }
-}
-
-test "a byte-order mark before the first line is dropped" {
-  text = "\u{feff}a\nb".bytes
-  expect split(text.chunks(each(1..7)).list(), 4) == model("a\nb", 4)
 }
 
 test "a line that's too long is refused before it ends" {
