@@ -597,3 +597,15 @@ test "joined recordings may have a byte-order mark, and mixed endings" with scen
     expect run_command("compress cells -o packed") == CommandResult { stdout: report }
   })
 }
+
+test "times with semicolons and decimal commas are refused" with scenarios {
+  with_tool(() => {
+    write_file("times", "a;0,125\na;0,250\na;1,003\n")
+    expect run_command("bin times -o old --seconds {each(600, 1)}") == failure(
+      1,
+      "line 1: a cell's name can't have a semicolon "
+        + "(the form is `NAME,TIME`, with a decimal point)",
+    )
+    expect read_file("old") == "keep me"
+  })
+}
