@@ -124,3 +124,18 @@ test "a line that reads as a spike is kept in its own cell, or refused" (
     expect binned(times, true).0.contains("cell {name} ")
   }
 }
+
+type Tenths = Int where 0 <= it < 100
+
+test "however a spreadsheet writes the times, they're read as they were meant or refused" (
+  drawn: List<(Tenths, CellNumber)>,
+) {
+  (separator, point) = (each(",", ";", "; ", "\t", " "), each(".", ","))
+  var meant = "", written = ""
+  for (tenths, cell) in drawn.sorted() {
+    meant.add("{cell},{tenths}e-1\n")
+    written.add("{cell}{separator}{tenths / 10}{point}{tenths % 10}\n")
+  }
+
+  expect refusal(written, true) is not none or binned(written, true) == binned(meant, true)
+}
