@@ -11,6 +11,7 @@ pub table Mistake | message: Str {
   bad_line        | "expected `NAME,TIME`, with the time in seconds"
   bad_name        | "a cell's name is one word of up to 255 bytes of UTF-8, with no control characters"
   leading_hash    | "a cell's name can't start with # (rename the cell, or put a space after the # for a comment)"
+  semicolon       | "a cell's name can't have a semicolon (the form is `NAME,TIME`, with a decimal point)"
   negative        | "the time is negative"
   past_the_end    | "the time is at or past the end of the recording (see --seconds)"
   out_of_order    | "the time is in an earlier bin than this cell's last spike"
@@ -79,6 +80,7 @@ pub fn Binner.add_line(edit self, text: [u8]) -> Kept? {
     mistake: Mistake = match failure {
       times_text.Malformed(_) => :bad_line
       times_text.SpikeOrComment(_) => :leading_hash
+      times_text.SemicolonInName(_) => :semicolon
     }
 
     fail InvalidLine { number: @line_number, mistake }

@@ -55,6 +55,9 @@ test "the first mistake is reported with its line" {
     ("a b,2", :bad_name),
     ("a{Char(u8(0x1b))},2", :bad_name),
     ("{"x".repeat(256)},2", :bad_name),
+    ("#b,2", :leading_hash),
+    ("a;0,125", :semicolon),
+    ("a;0,125;7,5", :semicolon),
     ("b,-0.1", :negative),
     ("a,10", :past_the_end),
     ("a,0.9999", :out_of_order),

@@ -16,6 +16,9 @@ pub data Malformed {}
 // A line such as `#1,0.1`, which could be either.
 pub data SpikeOrComment {}
 
+// A line such as `a;0,125`, whose comma may be a decimal one.
+pub data SemicolonInName {}
+
 pub type Parser { may_be_heading: Bool = true }
 
 pub fn Parser.new() -> Parser { Parser {} }
@@ -31,6 +34,7 @@ pub fn Parser.parse(edit self, text: [u8]) -> Spike? {
 
   (name, some(rest)) = line.cut(',') else fail Malformed {}
   if replace(edit @may_be_heading, false) and names_time(rest.cut(',').0) { return none }
+  if name.has(';') { fail SemicolonInName {} }
   Spike { name: name.trim(), time: parse_time(rest) else fail Malformed {} }
 }
 

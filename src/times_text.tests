@@ -48,6 +48,11 @@ test "a second field that starts like a number doesn't make a heading" {
   expect spikes("1,(time)\na,1") == ["a 1e0"]
 }
 
+test "a comment or a heading may have a semicolon, though a name may not" {
+  expect spikes("# rat;7,1\nunit;id,time;s\na,1") == ["a 1e0"]
+  expect spikes("{each(";", "a;", ";a", "a ; 0")},1") fails SemicolonInName {}
+}
+
 test "a time has to be one decimal number" {
   line = each(
     "a",
