@@ -609,3 +609,24 @@ test "times with semicolons and decimal commas are refused" with scenarios {
     expect read_file("old") == "keep me"
   })
 }
+
+const late_warning = "spikes: warning: \"old\" was saved, but the disk reported an error, "
+  + "and the file may not survive a power cut\n"
+
+test "a command whose very last sync fails exits with 0 and a warning" with scenarios {
+  with_tool(() => {
+    _ = compressed_recording()
+    (command, syncs) = each(
+      ("simulate --seconds 1", 2),
+      ("bin times --seconds 3", 2),
+      ("compress in", 2),
+      ("compress in --csv csv", 5),
+      ("decompress packed", 2),
+    )
+
+    good = run_command("{command} -o new")
+    main_host().edit_disk(disk => { disk.syncs_before_failure = syncs - 1 })
+    expect run_command("{command} -o old") == CommandResult { ..good, stderr: late_warning }
+    expect read_file_bytes("old") == read_file_bytes("new")
+  })
+}
