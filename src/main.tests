@@ -1,7 +1,7 @@
 // These tests run the real main on a simulated machine.
 import server/scenarios {
   CommandResult, check_all_or_nothing, check_concurrent, read_file, read_file_bytes, run_command,
-  start_command, write_file, main_host,
+  start_command, write_file, main_host, remove_file,
 }
 
 const recording = "cell pairs 100\n10\n12\n30\n32\n50\n52\n70\n72\n90\n92\ncell quiet 40\n"
@@ -628,5 +628,53 @@ test "a command whose very last sync fails exits with 0 and a warning" with scen
     main_host().edit_disk(disk => { disk.syncs_before_failure = syncs - 1 })
     expect run_command("{command} -o old") == CommandResult { ..good, stderr: late_warning }
     expect read_file_bytes("old") == read_file_bytes("new")
+  })
+}
+
+// Runs a command, with a failure of the call on the disk that comes after `good_calls` others.
+// Returns none if it made no more calls than that.
+fn run_with_disk_error(command: Str, good_calls: Int) -> CommandResult? {
+  main_host().edit_disk(disk => { disk.failing_calls = [good_calls] })
+  ended = run_command(command)
+  var has_failed = false
+  main_host().edit_disk(disk => { has_failed = disk.failing_calls.take().is_empty() })
+  if has_failed { ended } else { none }
+}
+
+test "whichever call on the disk fails, the exit code is 0 just if the output was replaced"
+    with scenarios {
+  set_time_limit(120s)
+  with_tool(() => {
+    _ = compressed_recording()
+    command = each(
+      "simulate --seconds 1",
+      "bin times --seconds 3",
+      "compress in",
+      "compress in --csv csv",
+      "decompress packed",
+    )
+
+    expect run_command("{command} -o good").exit_code == 0
+    new = read_file_bytes("good") else panic("nothing was saved")
+
+    // An old file of the same size is the easiest to take for the new one.
+    had: List<u8>? = each(none, copy "keep me".bytes, List.filled(new.size, u8('x')))
+    var good_calls = 0, warnings = 0
+    loop {
+      write_file("old", had else [])
+      if had is none { remove_file("old") }
+      ended = run_with_disk_error("{command} -o old", good_calls) else break
+      if ended.exit_code == 0 {
+        expect read_file_bytes("old") == new
+        expect ended.stderr == "" or ended.stderr == late_warning
+        if ended.stderr == late_warning { warnings += 1 }
+      } else {
+        expect ended.exit_code == 2 and read_file_bytes("old") == had
+      }
+
+      good_calls += 1
+    }
+
+    expect warnings > 0
   })
 }
