@@ -1,7 +1,9 @@
 # Notes
 
 ## Open questions
-None.
+- What should happen if a save fails at its very end, and the disk then won't even show what's under
+  `-o`'s name? An exit code of 0 could pass off the old file as the new one. So we exit with 2, and
+  say that we can't tell whether it was replaced. That's the one case where rule 7 may not hold.
 
 ## Rules that must always hold
 1. Decompressing gives me back every spike in its exact bin, and no spike that wasn't there.
@@ -11,7 +13,8 @@ None.
    cap covers the whole run, with a tree for each core.
 5. The predictions really are context-tree weighting, over every depth up to the one that I chose.
 6. The bits per spike in the report are the bits that the coder really wrote, and no others.
-7. A command never overwrites its own input, and one that fails leaves my old output as it was.
+7. A command never overwrites its own input, and one that exits with 1 or 2 hasn't replaced my old
+   file at `-o`.
 8. Every time lands in exactly the bin that contains it, in its own cell.
 9. No spike vanishes silently: for each cell, the spikes read equal those written plus those
    reported as merged.
@@ -42,6 +45,7 @@ None.
 - The CSV is an output too. It can't be the input or the compressed file, which exits with 2, though
   it and the compressed file may both be /dev/null. If either can't be written, neither is saved.
 - A kill or a disk fault between the two saves may leave the new CSV beside the old compressed file.
+  A disk error at the very end of the CSV's save is such a fault, and exits with 2.
 - A name such as `=1+1` goes into the CSV as it's written, though a spreadsheet may run it.
 - On a disk that ignores case, two new names for those that differ only in case are found out late.
   The exit code is 2, and the CSV is left under that name.

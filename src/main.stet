@@ -67,6 +67,7 @@ Decompress is cli.Cli { out as "-o --out FILE" }
 data OutputIsInput {}
 data CsvIsOutput {}
 data TimesAreNotAFile {}
+data MayHaveSaved { error: io.Error }
 
 // A file is only ever changed by a save, which happens whole or not at all. A Writer can only
 // come from such a save.
@@ -78,8 +79,45 @@ claim never uses files except [
   file_changes.Writer.sync,
 ]
 
-fn simulate_cells(output: Path, options: Simulate) {
+// A whole new output of `size` bytes, which is about to take the place of the file that it
+// `replaces`.
+data Draft { size: Size, replaces: io.Stat? }
+
+// Saves the file that -o names.
+fn save_output<E>(output: Path, fill: fn(fn([u8]) fails io.Error) fails E | io.Error) {
+  var draft: Draft? = none
   io.save_with(output, write => {
+    var size: Size = 0
+    fill(bytes => {
+      size += bytes.size
+      write(bytes)
+    })
+
+    draft = Draft { size, replaces: io.stat(output) }
+  }) catch io.Error(error) {
+    warn_or_fail(output, draft, error)
+  }
+}
+
+const at_risk: LogLine = "the disk reported an error, and the file may not survive a power cut"
+
+// A save ends by syncing its folder, so it can fail when it's too late to keep the old output.
+// `draft` is none if it failed before all of the new one had been written.
+fn warn_or_fail(output: Path, draft: Draft?, error: io.Error) {
+  whole = draft else fail error
+  is_saved = is_in_place(output, whole) catch _ { fail MayHaveSaved { error } }
+  if not is_saved { fail error }
+  Log.line("spikes: warning: \"{system.unquoted_line(output.display())}\" was saved, but {at_risk}")
+}
+
+fn is_in_place(output: Path, draft: Draft) -> Bool {
+  found = io.stat(output) else return false
+  if draft.replaces is some(previous) and found.is_same_file(previous) { return false }
+  found.size == draft.size
+}
+
+fn simulate_cells(output: Path, options: Simulate) {
+  save_output(output, write => {
     if options.times {
       retina.record_times(options.cells, options.seconds, options.seed, (name, micros) => {
         write(times_text.line_of(name, micros))
@@ -100,7 +138,7 @@ fn bin_times(input: Path, output: Path, options: Bin) {
   if io.is_same_file(input, output) { fail OutputIsInput {} }
   times = io.open(input)
   if times.stat().kind is not :file { fail TimesAreNotAFile {} }
-  io.save_with(output, write => {
+  save_output(output, write => {
     tallies = times.fail_if_changed(() => write_binned(times, options, write))
     print_report(binning.merge_report(tallies))
   })
@@ -166,7 +204,7 @@ fn compress(input: Path, output: Path, csv: Path?, depth: Depth) {
       write_compressed(reader.take(), depth, write, cell => write_csv(report.csv_line(cell, depth)))
     })
   } else {
-    io.save_with(output, write => write_compressed(reader.take(), depth, write, _ => {}))
+    save_output(output, write => write_compressed(reader.take(), depth, write, _ => {}))
   }
 }
 
@@ -182,11 +220,12 @@ fn save_with_csv<E>(
 
   // A Writer can't take /dev/null. A plain save does, and refuses anything else that isn't a file.
   if io.stat(output) is some(found) and found.kind is not :file {
-    io.save_with(output, write => io.save_with(csv, write_csv => fill(write, write_csv)))
+    save_output(output, write => io.save_with(csv, write_csv => fill(write, write_csv)))
     return
   }
 
   if is_same_place(output, csv) { fail CsvIsOutput {} }
+  var draft: Draft? = none
   file_changes.save_by_writer(output, (edit file) => {
     io.save_with(csv, write_csv => {
       fill(bytes => file.add(bytes), write_csv)
@@ -195,7 +234,10 @@ fn save_with_csv<E>(
 
     // On a disk that ignores case, two new names only turn out to be one now.
     if io.is_same_file(output, csv) { fail CsvIsOutput {} }
-  })
+    draft = Draft { size: file.position(), replaces: io.stat(output) }
+  }) catch io.Error(error) {
+    warn_or_fail(output, draft, error)
+  }
 }
 
 // Neither file has to exist yet, even behind a link. Where a link leads is only compared.
@@ -250,7 +292,7 @@ fn decompress(input: Path, output: Path) {
 
   if io.is_same_file(input, output) { fail OutputIsInput {} }
   var pieces = io.reader(input)
-  io.save_with(output, write => restore(edit pieces, write))
+  save_output(output, write => restore(edit pieces, write))
 }
 
 fn restore(edit input: io.Reader, write: fn([u8]) fails io.Error) {
@@ -313,6 +355,8 @@ fn main() -> u8 {
       TimesAreNotAFile(_) =>
         complain(could_not_run, "the times have to be in a file, since they're read more than once")
       regroup.TimesChanged(_) => complain(could_not_run, "the times changed while they were read")
+      MayHaveSaved(save) =>
+        complain(could_not_run, "{save.error}, and can't tell whether it was replaced")
       io.Error(error) => complain(could_not_run, "{error}")
     }
   }

@@ -20,13 +20,24 @@ const mixed_times = """
 
   """
 
-fn with_tool(scene: fn()) {
+fn with_program(program: concurrent fn() -> u8, scene: fn()) {
   scenarios.run(
-    main,
+    program,
     autostart: false,
     files: [("in", recording), ("times", mixed_times), ("old", "keep me")],
     scene,
   )
+}
+
+fn with_tool(scene: fn()) { with_program(main, scene) }
+
+// check_all_or_nothing takes an exit code of 0 as a promise that the output survives a power cut.
+// A run that warns has withdrawn that promise, so this gives it a code of its own.
+fn main_or_warning() -> u8 {
+  with Log = system.FakeLog.new() {
+    exit_code = main()
+    if exit_code == 0 and not Log.lines.is_empty() { 3 } else { exit_code }
+  }
 }
 
 fn compressed_recording() -> List<u8> {
@@ -128,7 +139,7 @@ test "a missing file or a wrong option exits with 2" with scenarios {
 
 test "whatever fails, the output is the old one or the new one" with scenarios {
   set_time_limit(120s)
-  with_tool(() => {
+  with_program(main_or_warning, () => {
     _ = compressed_recording()
     check_all_or_nothing(
       each(
@@ -425,7 +436,7 @@ test "two depths that are tried at once leave the CSV of one of them" with scena
 // They're replaced one after the other, so a kill can come between them.
 test "whatever fails, the CSV and the compressed file are each the old one or the new one"
     with scenarios {
-  with_tool(() => {
+  with_program(main_or_warning, () => {
     write_file("csv", "keep me too")
     check_all_or_nothing("compress in -o old --csv csv", ignored_files: [each("csv", "old")])
   })
@@ -677,4 +688,36 @@ test "whichever call on the disk fails, the exit code is 0 just if the output wa
 
     expect warnings > 0
   })
+}
+
+test "a command says so if the disk won't even show whether the output was replaced"
+    with scenarios {
+  with_tool(() => {
+    expect run_command("simulate --seconds 1 -o good") == CommandResult {}
+    var unknown = 0
+    for good_calls in 0..40 {
+      write_file("old", "keep me")
+      main_host().edit_disk(disk => { disk.failing_calls = [good_calls] + List.filled(100, 0) })
+      ended = run_command("simulate --seconds 1 -o old")
+      main_host().edit_disk(disk => { disk.failing_calls = [] })
+      is_old = read_file("old") == "keep me"
+      expect is_old != (read_file("old") == read_file("good"))
+      if ended.stderr.contains("can't tell whether it was replaced") {
+        expect ended.exit_code == 2
+        unknown += 1
+      } else {
+        expect ended.exit_code == if is_old { 2 } else { 0 }
+      }
+    }
+
+    expect unknown > 0
+  })
+}
+
+test "a file that another run saved meanwhile isn't taken for the new output"
+    with Fs, Disk, FileInfo, FileControl = system.FakeDisk.new() {
+  io.save("out", "old")
+  draft = Draft { size: 3, replaces: io.stat("out") }
+  io.save("out", "another's")
+  expect not is_in_place("out", draft)
 }
