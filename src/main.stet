@@ -79,6 +79,10 @@ claim never uses files except [
   file_changes.Writer.sync,
 ]
 
+// Every save is synced, so that it survives a power cut.
+claim before io.save_with(_, durable, _) { durable }
+claim before file_changes.save_by_writer(_, durable, _) { durable }
+
 // A whole new output of `size` bytes, which is about to take the place of the file that it
 // `replaces`.
 data Draft { size: Size, replaces: io.Stat? }
@@ -104,6 +108,10 @@ const at_risk: LogLine = "the disk reported an error, and the file may not survi
 // A save ends by syncing its folder, so it can fail when it's too late to keep the old output.
 // `draft` is none if it failed before all of the new one had been written.
 fn warn_or_fail(output: Path, draft: Draft?, error: io.Error) {
+  claim succeeds == (is_in_place(output: output) returned true)
+  claim succeeds == (Log.line called)
+  claim if draft is not none { is_in_place called }
+
   whole = draft else fail error
   is_saved = is_in_place(output, whole) catch _ { fail MayHaveSaved { error } }
   if not is_saved { fail error }
@@ -296,7 +304,7 @@ fn decompress(input: Path, output: Path) {
 }
 
 fn restore(edit input: io.Reader, write: fn([u8]) fails io.Error) {
-  proved require input.position() == 0 and input.end == system.no_limit
+  require input.position() == 0 and input.end == system.no_limit
 
   // It succeeds only if the whole file is a good one, to its last byte.
   claim every contents: List<u8> {
@@ -340,6 +348,15 @@ fn main() -> u8 {
   // The CSV comes first, so a failure can follow its save.
   claim not io.save_with returned _ or result == 0 or save_with_csv failed _
   claim if file_changes.save_by_writer returned _ { result == 0 }
+
+  // Nor once a save that reported an error has been found in place.
+  claim if is_in_place returned true { result == 0 }
+  claim not is_in_place returned true or warn_or_fail returned _
+
+  // That's the only way for a failed save to end in 0.
+  claim result != 0
+    or (io.save_with never failed and file_changes.save_by_writer never failed)
+    or is_in_place returned true
 
   command = cli.read<Command>("spikes") catch e { return cli.report(e) }
   run(command) catch failure {
