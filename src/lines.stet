@@ -11,7 +11,7 @@ const byte_order_mark = "\u{feff}"
 
 pub data TooLong { number: Size }
 
-// `line` is what has come of the line with that `number`.
+// `line` is what earlier pieces had of the line with that `number`.
 pub type Splitter {
   max_size: Size,
   number: Size = 1,
@@ -27,11 +27,20 @@ pub fn Splitter.feed<E>(edit self, piece: [u8], emit: fn([u8]) fails E | TooLong
   while not rest.is_empty() {
     if replace(edit @follows_cr, false) and rest[0] == '\n' { rest = rest[1..] }
     end = rest.find_in_or_end(endings)
-    @hold(rest[..end])
-    if end == rest.size { break }
+    if end == rest.size {
+      @hold(rest)
+      break
+    }
 
-    emit(@line)
-    @line.clear()
+    // Most lines are within one piece, and needn't be copied.
+    if @line.is_empty() {
+      emit(@text_of(rest[..end]))
+    } else {
+      @hold(rest[..end])
+      emit(@line)
+      @line.clear()
+    }
+
     @number += 1
     @follows_cr = rest[end] == '\r'
     rest = rest[end + 1..]
@@ -45,8 +54,15 @@ pub fn Splitter.finish<E>(take self, emit: fn([u8]) fails E) {
 
 fn Splitter.hold(edit self, bytes: [u8]) {
   @line.extend(bytes)
-  var start = 0
-  while @line[start..].starts_with(byte_order_mark) { start += byte_order_mark.size }
-  if start > 0 { @line.remove_range(0, start) }
-  if @line.size > @max_size { fail TooLong { number: @number } }
+  @line.remove_range(0, @line.size - @text_of(@line).size)
+}
+
+// Returns a line, or the start of one, without its marks.
+fn Splitter.text_of(self, line: [u8]) -> [u8] {
+  from line
+
+  var text = line
+  while text.strip_prefix(byte_order_mark) is some(rest) { text = rest }
+  if text.size > @max_size { fail TooLong { number: @number } }
+  text
 }
