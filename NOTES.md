@@ -54,7 +54,6 @@
 - A name that starts with a byte-order mark is quoted in the CSV too, so that no reader drops it.
 - The same seed gives the same spikes, and asking for more cells or more time only adds to them.
 - A heading for `bin` may spell `time` in any mix of capitals.
-- A line of times has the same limit of 64 KiB as a recording's, however precise its time is.
 - `simulate --times` may write more cells than `bin` takes.
 - A time may have a sign or a capital E, and may start or end with its point. `-0.0` is zero, and
   isn't negative, but `-1e-99` is.
