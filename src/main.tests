@@ -721,3 +721,34 @@ test "a file that another run saved meanwhile isn't taken for the new output"
   io.save("out", "another's")
   expect not is_in_place("out", draft)
 }
+
+test "simulated times are merged at a wide bin, and reported at a depth of one" with scenarios {
+  with_tool(() => {
+    expect run_command("simulate -o times --cells 2 --seconds 5 --seed 7 --times")
+      == CommandResult {}
+    expect run_command("bin times -o cells --seconds 5 --width 4 --merge") == CommandResult {
+      stdout: "sustained-1: merged 2 of 207 spikes\ntransient-1: merged 41 of 172 spikes\n",
+    }
+
+    report = """
+      Bits per spike, from the firing rate only, and with 1 bin of history:
+
+      cell          bins  width  spikes    Hz  rate only  actual  saved
+      sustained-1  1,250    4ms     205  41.0      3.926   3.902   0.6%
+      transient-1  1,250    4ms     131  26.2      4.619   3.176  31.2%
+
+      """
+    expect run_command("compress cells -o packed --depth 1") == CommandResult { stdout: report }
+  })
+}
+
+test "skipped lines count toward a bad line's number, even if it has no ending" with scenarios {
+  with_tool(() => {
+    write_file("cells", "# rat 7\r\n\ncell a 10\r9\ncell b 5\n\n5")
+    expect run_command("compress cells -o old")
+      == failure(1, "line 7: the spike is past the cell's last bin (bins count from 0)")
+    write_file("times", "unit,time\na,-0.0\n\na,+.5E0\nb,-1e-99\nb,1\n")
+    expect run_command("bin times -o old --seconds 1") == failure(1, "line 5: the time is negative")
+    expect read_file("old") == "keep me"
+  })
+}
