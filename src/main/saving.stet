@@ -4,45 +4,19 @@ part of main
 data CsvIsOutput {}
 data MayHaveSaved { error: io.Error }
 
-// A whole new output of `size` bytes, which is about to take the place of the file that it
-// `replaces`.
-data Draft { size: Size, replaces: io.Stat? }
-
 // Saves the file that -o names.
 fn save_output<E>(output: Path, fill: fn(fn([u8]) fails io.Error) fails E | io.Error) {
-  var draft: Draft? = none
-  io.save_with(output, write => {
-    var size: Size = 0
-    fill(bytes => {
-      size += bytes.size
-      write(bytes)
+  catch_late_error(output, end_draft => {
+    io.save_with(output, write => {
+      var size: Size = 0
+      fill(bytes => {
+        size += bytes.size
+        write(bytes)
+      })
+
+      end_draft(size)
     })
-
-    draft = Draft { size, replaces: io.stat(output) }
-  }) catch io.Error(error) {
-    warn_or_fail(output, draft, error)
-  }
-}
-
-const at_risk: LogLine = "the disk reported an error, and the file may not survive a power cut"
-
-// A save ends by syncing its folder, so it can fail when it's too late to keep the old output.
-// `draft` is none if it failed before all of the new one had been written.
-fn warn_or_fail(output: Path, draft: Draft?, error: io.Error) {
-  claim succeeds == (is_in_place(output: output) returned true)
-  claim succeeds == (Log.line called)
-  claim if draft is not none { is_in_place called }
-
-  whole = draft else fail error
-  is_saved = is_in_place(output, whole) catch _ { fail MayHaveSaved { error } }
-  if not is_saved { fail error }
-  Log.line("spikes: warning: \"{system.unquoted_line(output.display())}\" was saved, but {at_risk}")
-}
-
-fn is_in_place(output: Path, draft: Draft) -> Bool {
-  found = io.stat(output) else return false
-  if draft.replaces is some(previous) and found.is_same_file(previous) { return false }
-  found.size == draft.size
+  })
 }
 
 // Two files can't be replaced in one step. So the output is written out in full before the CSV is
@@ -62,19 +36,18 @@ fn save_with_csv<E>(
   }
 
   if is_same_place(output, csv) { fail CsvIsOutput {} }
-  var draft: Draft? = none
-  file_changes.save_by_writer(output, (edit file) => {
-    io.save_with(csv, write_csv => {
-      fill(bytes => file.add(bytes), write_csv)
-      file.sync()
-    })
+  catch_late_error(output, end_draft => {
+    file_changes.save_by_writer(output, (edit file) => {
+      io.save_with(csv, write_csv => {
+        fill(bytes => file.add(bytes), write_csv)
+        file.sync()
+      })
 
-    // On a disk that ignores case, two new names only turn out to be one now.
-    if io.is_same_file(output, csv) { fail CsvIsOutput {} }
-    draft = Draft { size: file.position(), replaces: io.stat(output) }
-  }) catch io.Error(error) {
-    warn_or_fail(output, draft, error)
-  }
+      // On a disk that ignores case, two new names only turn out to be one now.
+      if io.is_same_file(output, csv) { fail CsvIsOutput {} }
+      end_draft(file.position())
+    })
+  })
 }
 
 // Neither file has to exist yet, even behind a link. Where a link leads is only compared.
@@ -82,4 +55,38 @@ fn is_same_place(first: Path, second: Path) -> Bool {
   one = file_details.resolve_link(first)
   other = file_details.resolve_link(second)
   io.is_same_file(first, second) or (io.is_within(one, other) and io.is_within(other, one))
+}
+
+// A whole new output of `size` bytes, which is about to take the place of the file that it
+// `replaces`.
+data Draft { size: Size, replaces: io.Stat? }
+
+// A save ends by syncing its folder, so it can fail when it's too late to keep the old output. This
+// runs `save`, and turns such a failure into a warning. `save` is given a function to call with the
+// new output's size, once all of that has been written.
+fn catch_late_error<E>(output: Path, save: fn(fn(Size) fails io.Error) fails E | io.Error) {
+  var draft: Draft? = none
+  save(size => { draft = Draft { size, replaces: io.stat(output) } }) catch io.Error(error) {
+    warn_or_fail(output, draft, error)
+  }
+}
+
+const at_risk: LogLine = "the disk reported an error, and the file may not survive a power cut"
+
+// `draft` is none if the save failed before all of the new output had been written.
+fn warn_or_fail(output: Path, draft: Draft?, error: io.Error) {
+  claim succeeds == (is_in_place(output: output) returned true)
+  claim succeeds == (Log.line called)
+  claim if draft is not none { is_in_place called }
+
+  whole = draft else fail error
+  is_saved = is_in_place(output, whole) catch _ { fail MayHaveSaved { error } }
+  if not is_saved { fail error }
+  Log.line("spikes: warning: \"{system.unquoted_line(output.display())}\" was saved, but {at_risk}")
+}
+
+fn is_in_place(output: Path, draft: Draft) -> Bool {
+  found = io.stat(output) else return false
+  if draft.replaces is some(previous) and found.is_same_file(previous) { return false }
+  found.size == draft.size
 }
