@@ -50,7 +50,8 @@ fn write_binned(times: io.File, options: Bin, write: fn([u8]) fails io.Error) ->
 
 fn read_times<E>(times: io.File, options: Bin, keep: fn(Kept) fails E) -> List<Tally> {
   var binner = Binner(Grid { length: options.seconds, width: options.width }, options.merge)
-  each_line(times.reader(), line => {
+  var reader = times.reader()
+  each_line(edit reader, line => {
     if binner.add_line(line) is some(spike) { keep(spike) }
   })
 
@@ -66,26 +67,24 @@ fn compress(input: Path, output: Path, csv: Path?, depth: Depth) {
 
   if io.is_same_file(input, output) { fail OutputIsInput {} }
   if csv is some(path) and io.is_same_file(input, path) { fail OutputIsInput {} }
-  var reader: io.Reader? = io.reader(input)
-  if csv is some(path) {
-    save_with_csv(output, path, (write, write_csv) => {
-      write_csv(report.csv_heading)
-      write_compressed(reader.take(), depth, write, cell => write_csv(report.csv_line(cell, depth)))
+  var recording = io.reader(input)
+  save_outputs(output, csv, (write, write_csv) => {
+    write_csv(report.csv_heading)
+    write_compressed(edit recording, depth, write, summary => {
+      // Without a CSV the line would be dropped, so it isn't worth making.
+      if csv is not none { write_csv(report.csv_line(summary, depth)) }
     })
-  } else {
-    save_output(output, write => write_compressed(reader.take(), depth, write, _ => {}))
-  }
+  })
 }
 
 fn write_compressed(
-  take reader: io.Reader?,
+  edit recording: io.Reader,
   depth: Depth,
   write: fn([u8]) fails io.Error,
   add_to_csv: fn(Summary) fails io.Error,
 ) {
   var compressor = archive.Compressor(depth), report = Report(depth)
-  recording = take reader else panic("a file is filled only once")
-  each_line(recording, line => {
+  each_line(edit recording, line => {
     compressor.add_line(line, next => deliver(next, edit report, write, add_to_csv))
   })
 

@@ -19,6 +19,20 @@ fn save_output<E>(output: Path, fill: fn(fn([u8]) fails io.Error) fails E | io.E
   })
 }
 
+// Saves the file that -o names, and the CSV if there is one. `fill` is given a function that writes
+// to each. Without a CSV, the second drops what it's given.
+fn save_outputs<E>(
+  output: Path,
+  csv: Path?,
+  fill: fn(fn([u8]) fails io.Error, fn([u8]) fails io.Error) fails E | io.Error,
+) {
+  if csv is some(path) {
+    save_with_csv(output, path, fill)
+  } else {
+    save_output(output, write => fill(write, _ => {}))
+  }
+}
+
 // Two files can't be replaced in one step. So the output is written out in full before the CSV is
 // saved, and replaced after it. Then a file that can't be made, or doesn't fit, changes neither.
 fn save_with_csv<E>(
