@@ -120,7 +120,8 @@ fn decompress(input: Path, output: Path) {
 }
 
 fn restore(edit input: io.Reader, write: fn([u8]) fails io.Error) {
-  require input.position() == 0 and input.end == system.no_limit
+  // The reader has all of the file ahead of it.
+  proved require input.position() == 0 and input.end == system.no_limit
 
   // It succeeds only if the whole file is a good one, to its last byte.
   claim every contents: List<u8> {
