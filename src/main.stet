@@ -34,7 +34,24 @@ claim never uses files except [
 claim before io.save_with(_, durable, _) { durable }
 claim before file_changes.save_by_writer(_, durable, _) { durable }
 
+// The terms of the promise that `main` makes. The CSV is saved first, so a save that returned isn't
+// the output's if `save_with_csv` went on to fail.
+spec fn is_output_saved() -> Bool {
+  (io.save_with returned _ and save_with_csv never failed) or file_changes.save_by_writer returned _
+}
+
+spec fn is_output_found_in_place() -> Bool { is_in_place returned true }
+
+spec fn has_warned() -> Bool { warn_or_fail returned _ }
+
+spec fn has_no_failed_save() -> Bool {
+  io.save_with never failed and file_changes.save_by_writer never failed
+}
+
 fn run(command: Command) {
+  // A step toward that promise. Without it, `restore`'s `proved require` isn't proved.
+  claim fails or has_no_failed_save() or is_output_found_in_place()
+
   match command {
     :simulate(options) => simulate_cells(options.out.path(), options)
     :bin(times, options) => bin_times(times.path(), options.out.path(), options)
@@ -52,19 +69,11 @@ fn complain(exit_code: u8, message: Str) -> u8 {
 }
 
 fn main() -> u8 {
-  // Nothing fails once the output has been saved, since it's too late to keep the old one.
-  // The CSV comes first, so a failure can follow its save.
-  claim not io.save_with returned _ or result == 0 or save_with_csv failed _
-  claim if file_changes.save_by_writer returned _ { result == 0 }
-
-  // Nor once a save that reported an error has been found in place.
-  claim if is_in_place returned true { result == 0 }
-  claim not is_in_place returned true or warn_or_fail returned _
-
-  // That's the only way for a failed save to end in 0.
-  claim result != 0
-    or (io.save_with never failed and file_changes.save_by_writer never failed)
-    or is_in_place returned true
+  // The exit code tells what became of the output. It's 0 if that was saved, and 0 with a warning
+  // if it was found in place after an error. No other failed save ends in 0.
+  claim if is_output_saved() or is_output_found_in_place() { result == 0 }
+  claim has_warned() or not is_output_found_in_place()
+  claim result != 0 or has_no_failed_save() or is_output_found_in_place()
 
   command = cli.read<Command>("spikes") catch e { return cli.report(e) }
   run(command) catch failure {
