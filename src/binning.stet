@@ -1,25 +1,12 @@
 // Gives each line of spike times its cell and its bin, and checks it against the lines before. It
 // keeps a tally for each cell, but no spikes.
 import ./grid { Grid, is_decimal }
+import ./mistakes { Mistake }
 import ./spike_queue { gap_size }
 import ./times_text { Spike }
 import ./train_text { Cell }
 
 const max_cells = 10_000
-
-pub table Mistake | message: Str {
-  bad_line        | "expected `NAME,TIME`, with the time in seconds"
-  bad_name        | "a cell's name is one word of up to 255 bytes of UTF-8, with no control characters"
-  leading_hash    | "a cell's name can't start with # (rename the cell, or put a space after the # for a comment)"
-  semicolon       | "a cell's name can't have a semicolon (the form is `NAME,TIME`, with a decimal point)"
-  negative        | "the time is negative"
-  past_the_end    | "the time is at or past the end of the recording (see --seconds)"
-  out_of_order    | "the time is in an earlier bin than this cell's last spike"
-  same_bin        | "this cell already has a spike in that bin (try a smaller --width, or --merge)"
-  too_many_cells  | "there are more than 10,000 cells"
-}
-
-pub data InvalidLine { number: Int, mistake: Mistake }
 
 // A cell's `spikes` are those that were read, of which `merged` were lost. The others would take
 // `queue_size` bytes in a SpikeQueue.
@@ -35,7 +22,7 @@ pub data Tally {
 fn Tally.add(edit self, bin: Size, may_merge: Bool) -> Bool {
   claim fails == (old @last_bin is some(last) and (bin < last or (bin == last and not may_merge)))
 
-  gap = Size.of(bin - (@last_bin else 0)) else fail Mistake.out_of_order
+  gap = Size.of(bin - (@last_bin else 0)) else fail Mistake.time_out_of_order
   is_kept = @last_bin != bin
   if is_kept {
     @queue_size += gap_size(gap)
@@ -57,7 +44,6 @@ pub type Binner {
   grid: Grid,
   may_merge: Bool,
   parser: times_text.Parser = times_text.Parser(),
-  line_number: Int = 0,
   by_name: Map<List<u8>, Tally> = Map(),
 }
   // A cell has the name that its lines gave, and the bins that were asked for.
@@ -74,20 +60,7 @@ spec fn Binner.merged_of(self, name: [u8]) -> Int { @by_name.get(name)?.merged e
 pub fn Binner.new(bins: Grid, may_merge: Bool) -> Binner { Binner { grid: bins, may_merge } }
 
 // Returns none for a line that's skipped, or a spike that's merged.
-pub fn Binner.add_line(edit self, text: [u8]) -> Kept? {
-  @line_number += 1
-  spike = @parser.parse(text) catch failure {
-    mistake: Mistake = match failure {
-      times_text.Malformed(_) => :bad_line
-      times_text.SpikeOrComment(_) => :leading_hash
-      times_text.SemicolonInName(_) => :semicolon
-    }
-
-    fail InvalidLine { number: @line_number, mistake }
-  }
-
-  @add(try spike) catch mistake { fail InvalidLine { number: @line_number, mistake } }
-}
+pub fn Binner.add_line(edit self, text: [u8]) -> Kept? { @add(try @parser.parse(text)) }
 
 pub fn Binner.tallies(self) -> List<Tally> { @by_name.values() }
 
@@ -122,9 +95,9 @@ fn Binner.add(edit self, spike: Spike) -> Kept? {
   }
 
   bin = match @grid.place(spike.time) {
-    :before_start => fail Mistake.negative
+    :before_start => fail Mistake.negative_time
     :bin(found) => found
-    :past_end => fail Mistake.past_the_end
+    :past_end => fail Mistake.time_past_the_end
   }
 
   cell = @by_name.position(spike.name) else @add_cell(spike.name)

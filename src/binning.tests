@@ -1,4 +1,6 @@
 import ./grid { Length }
+import ./lines { each_line_of }
+import ./mistakes { InvalidLine }
 import ./width { Width }
 
 const ten_seconds = Grid { length: Length { micros: 10_000_000 }, width: Width { micros: 4000 } }
@@ -6,11 +8,11 @@ const ten_seconds = Grid { length: Length { micros: 10_000_000 }, width: Width {
 // Returns the recording, and the report of what was merged.
 fn binned(times: [u8], may_merge: Bool) -> (Text, Text) {
   var binner = Binner(ten_seconds, may_merge), spikes = Map<Int, Text>(), recording = ""
-  for line in times.split('\n') {
+  each_line_of(times, line => {
     if binner.add_line(line) is some(kept) {
       spikes.get_or_insert(kept.cell, "").add("{kept.bin}\n")
     }
-  }
+  })
 
   for cell, tally in binner.tallies() {
     train_text.Line.cell(tally.cell).add_to(edit recording)
@@ -21,7 +23,10 @@ fn binned(times: [u8], may_merge: Bool) -> (Text, Text) {
 }
 
 fn refusal(times: [u8], may_merge: Bool) -> (Int, Mistake)? {
-  _ = binned(times, may_merge) catch invalid { return (invalid.number, invalid.mistake) }
+  _ = binned(times, may_merge) catch InvalidLine(invalid) {
+    return (invalid.number, invalid.mistake)
+  }
+
   none
 }
 
@@ -50,7 +55,7 @@ test "the counts have no commas" {
 
 test "the first mistake is reported with its line" {
   (line, mistake) = each(
-    ("a;2", Mistake.bad_line),
+    ("a;2", Mistake.not_name_and_time),
     (",2", :bad_name),
     ("a b,2", :bad_name),
     ("a{Char(u8(0x1b))},2", :bad_name),
@@ -58,9 +63,9 @@ test "the first mistake is reported with its line" {
     ("#b,2", :leading_hash),
     ("a;0,125", :semicolon),
     ("a;0,125;7,5", :semicolon),
-    ("b,-0.1", :negative),
-    ("a,10", :past_the_end),
-    ("a,0.9999", :out_of_order),
+    ("b,-0.1", :negative_time),
+    ("a,10", :time_past_the_end),
+    ("a,0.9999", :time_out_of_order),
   )
 
   expect refusal("# rat 7\nunit,time\n\na,1\n{line}\noops", each(false, true)) == (5, mistake)

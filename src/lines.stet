@@ -1,7 +1,8 @@
-// Cuts times or a recording into lines, a piece at a time.
+// Cuts times or a recording into lines, a piece at a time, and counts them to say which one is bad.
 //
 // LF, CR LF and a lone CR each end one line, in any mix, where std's readers pass over a lone CR.
 // Byte-order marks are dropped from the start of every line, since joining files leaves them there.
+import ./mistakes { InvalidLine, Mistake }
 
 // A line is held in memory whole, so it needs a limit. Its marks and its ending don't count.
 const default_max_size = 1 << 16
@@ -22,7 +23,7 @@ pub type Splitter {
 pub fn Splitter.new(max_size: Size = default_max_size) -> Splitter { Splitter { max_size } }
 
 // Takes the text's next bytes, and passes on each line that they end.
-pub fn Splitter.feed<E>(edit self, piece: [u8], emit: fn([u8]) fails E | TooLong) {
+pub fn Splitter.feed<E>(edit self, piece: [u8], emit: fn([u8]) fails E | Mistake) {
   var rest = piece
   while not rest.is_empty() {
     if replace(edit @follows_cr, false) and rest[0] == '\n' { rest = rest[1..] }
@@ -34,10 +35,10 @@ pub fn Splitter.feed<E>(edit self, piece: [u8], emit: fn([u8]) fails E | TooLong
 
     // Most lines are within one piece, and needn't be copied.
     if @line.is_empty() {
-      emit(@text_of(rest[..end]))
+      @pass_on(@text_of(rest[..end]), emit)
     } else {
       @hold(rest[..end])
-      emit(@line)
+      @pass_on(@line, emit)
       @line.clear()
     }
 
@@ -48,8 +49,12 @@ pub fn Splitter.feed<E>(edit self, piece: [u8], emit: fn([u8]) fails E | TooLong
 }
 
 // Passes on a last line that has no ending.
-pub fn Splitter.finish<E>(take self, emit: fn([u8]) fails E) {
-  if not @line.is_empty() { emit(@line) }
+pub fn Splitter.finish<E>(take self, emit: fn([u8]) fails E | Mistake) {
+  if not @line.is_empty() { @pass_on(@line, emit) }
+}
+
+inline fn Splitter.pass_on<E>(self, line: [u8], emit: fn([u8]) fails E | Mistake) {
+  emit(line) catch Mistake(mistake) { fail InvalidLine { number: @number, mistake } }
 }
 
 fn Splitter.hold(edit self, bytes: [u8]) {

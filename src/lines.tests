@@ -1,8 +1,17 @@
+// Passes on the lines of a whole text, for the tests of what reads them.
+pub fn each_line_of<E>(text: [u8], handle: fn([u8]) fails E | Mistake) {
+  var splitter = Splitter()
+  splitter.feed(text, handle)
+  splitter.finish(handle)
+}
+
 // Returns the lines up to any that's too long, and that one's number.
 fn split(pieces: [[u8]], max_size: Size) -> (List<List<u8>>, Size?) {
   var splitter = Splitter(max_size), found = List<List<u8>>()
   for piece in pieces {
-    splitter.feed(piece, line => found.push(line)) catch long { return (found, long.number) }
+    splitter.feed(piece, line => found.push(line)) catch TooLong(long) {
+      return (found, long.number)
+    }
   }
 
   splitter.finish(line => found.push(line))

@@ -14,6 +14,7 @@ import ./context_tree { Depth }
 import ./frames
 import ./grid { Grid }
 import ./lines
+import ./mistakes { InvalidLine, Mistake }
 import ./regroup { Regrouper }
 import ./report { Report }
 import ./retina
@@ -78,9 +79,7 @@ fn main() -> u8 {
   command = cli.read<Command>("spikes") catch e { return cli.report(e) }
   run(command) catch failure {
     return match failure {
-      train_text.InvalidLine(line) =>
-        complain(refused, "line {line.number}: {line.mistake.message}")
-      binning.InvalidLine(line) => complain(refused, "line {line.number}: {line.mistake.message}")
+      InvalidLine(line) => complain(refused, "line {line.number}: {line.mistake.message}")
       frames.Refusal(reason) => complain(refused, "the file is refused: {reason.message}")
       archive.Malformed(reason) => complain(refused, "the file is refused: {reason.message}")
       OutputIsInput(_) => complain(could_not_run, "the output would overwrite the input")

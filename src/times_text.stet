@@ -8,16 +8,9 @@
 // heading. But a line that reads as a spike is never skipped.
 import decimal { Written }
 import ./grid { micro_places }
+import ./mistakes { Mistake }
 
 pub data Spike { name: [u8], time: Written }
-
-pub data Malformed {}
-
-// A line such as `#1,0.1`, which could be either.
-pub data SpikeOrComment {}
-
-// A line such as `a;0,125`, whose comma may be a decimal one.
-pub data SemicolonInName {}
 
 pub type Parser { may_be_heading: Bool = true }
 
@@ -28,14 +21,17 @@ pub fn Parser.parse(edit self, text: [u8]) -> Spike? {
   line = text.trim()
   if line.is_empty() { return none }
   if line.starts_with("#") {
-    if reads_as_spike(line) { fail SpikeOrComment {} }
+    // A line such as `#1,0.1` could be a spike or a comment.
+    if reads_as_spike(line) { fail Mistake.leading_hash }
     return none
   }
 
-  (name, some(rest)) = line.cut(',') else fail Malformed {}
+  (name, some(rest)) = line.cut(',') else fail Mistake.not_name_and_time
   if replace(edit @may_be_heading, false) and names_time(rest.cut(',').0) { return none }
-  if name.has(';') { fail SemicolonInName {} }
-  Spike { name: name.trim(), time: parse_time(rest) else fail Malformed {} }
+
+  // In a line such as `a;0,125`, the comma may be a decimal one.
+  if name.has(';') { fail Mistake.semicolon }
+  Spike { name: name.trim(), time: parse_time(rest) else fail Mistake.not_name_and_time }
 }
 
 fn reads_as_spike(line: [u8]) -> Bool {

@@ -22,13 +22,13 @@ test "a heading is skipped" {
 test "a heading may have any mix of capitals, and a name keeps its own" {
   heading = each("unit,Time", "Unit,Time", "UNIT,TIME", "Unit,Spike Time", "unit,tImEs")
   expect spikes("{heading}\nTime,1") == ["Time 1e0"]
-  expect spikes("a,1\n{heading}") fails Malformed {}
+  expect spikes("a,1\n{heading}") fails :not_name_and_time
 }
 
 test "only the first line can be a heading, and only by its second field" {
   expect spikes("time,1") == ["time 1e0"]
   text = each("a,1\nunit,time", "unit,time\nunit,time", "time", "time,unit", "a,1,time")
-  expect spikes(text) fails Malformed {}
+  expect spikes(text) fails :not_name_and_time
 }
 
 test "a line that starts with # is a comment, unless it's one word, a comma and a number" {
@@ -39,18 +39,18 @@ test "a line that starts with # is a comment, unless it's one word, a comma and 
   }
 
   for line in ["#1,0.1", "#a , -1e3", " #a,\t.5 ", "##,1", "#,1", "# ,1"] {
-    expect spikes(line) fails SpikeOrComment {}
+    expect spikes(line) fails :leading_hash
   }
 }
 
 test "a second field that starts like a number doesn't make a heading" {
-  expect spikes("a,{each("", " ")}{each("0", "9", "+", "-", ".")}time") fails Malformed {}
+  expect spikes("a,{each("", " ")}{each("0", "9", "+", "-", ".")}time") fails :not_name_and_time
   expect spikes("1,(time)\na,1") == ["a 1e0"]
 }
 
 test "a comment or a heading may have a semicolon, though a name may not" {
   expect spikes("# rat;7,1\nunit;id,time;s\na,1") == ["a 1e0"]
-  expect spikes("{each(";", "a;", ";a", "a ; 0")},1") fails SemicolonInName {}
+  expect spikes("{each(";", "a;", ";a", "a ; 0")},1") fails :semicolon
 }
 
 test "a time has to be one decimal number" {
@@ -73,8 +73,8 @@ test "a time has to be one decimal number" {
     "a,inf",
     "a,nan",
   )
-  expect spikes(line) fails Malformed {}
-  expect spikes(concat(["a,1", [0xff]])) fails Malformed {}
+  expect spikes(line) fails :not_name_and_time
+  expect spikes(concat(["a,1", [0xff]])) fails :not_name_and_time
 }
 
 test "a time is written with six decimals" {

@@ -7,6 +7,7 @@
 //
 // A cell whose bins aren't 1 ms wide ends its line with their width, as in `cell a 500 0.5ms`.
 // Blank lines, and lines that start with #, are skipped.
+import ./mistakes { Mistake }
 import ./width { Width, one_ms }
 
 const max_name_size = 255
@@ -17,36 +18,20 @@ pub data Cell { name: Name, bins: Size, width: Width = one_ms }
 
 pub type Line = cell(Cell) | spike(bin: Size)
 
-pub table Mistake | message: Str {
-  bad_line        | "expected a spike's bin, or `cell NAME BINS`"
-  bad_name        | "a cell's name is up to 255 bytes of UTF-8, with no control characters"
-  bad_width       | "a cell's width is from 0.01ms to 1000ms, with at most three decimals"
-  no_cell         | "a spike comes before the first `cell NAME BINS` line"
-  out_of_order    | "each spike has to be in a later bin than the one before"
-  past_the_end    | "the spike is past the cell's last bin (bins count from 0)"
-}
-
-pub data InvalidLine { number: Int, mistake: Mistake }
-
 // Checks each line against those before it. `next_bin` is the earliest that the next spike may
 // have.
-pub type Parser { line_number: Int = 0, cell_bins: Size? = none, next_bin: Size = 0 }
+pub type Parser { cell_bins: Size? = none, next_bin: Size = 0 }
 
 pub fn Parser.new() -> Parser { Parser {} }
 
 // Returns none for a line that's skipped.
-pub fn Parser.parse(edit self, text: [u8]) -> Line? {
-  @line_number += 1
-  trimmed = text.trim()
-  if trimmed.is_empty() or trimmed.starts_with("#") { return none }
-  @accept(trimmed) catch mistake { fail InvalidLine { number: @line_number, mistake } }
-}
-
-fn Parser.accept(edit self, text: [u8]) -> Line {
+pub fn Parser.parse(edit self, line: [u8]) -> Line? {
+  text = line.trim()
+  if text.is_empty() or text.starts_with("#") { return none }
   if parse_size(text) is some(bin) {
     cell_bins = @cell_bins else fail Mistake.no_cell
-    if bin < @next_bin { fail Mistake.out_of_order }
-    if bin >= cell_bins { fail Mistake.past_the_end }
+    if bin < @next_bin { fail Mistake.spike_out_of_order }
+    if bin >= cell_bins { fail Mistake.spike_past_the_end }
     @next_bin = bin + 1
     return :spike(bin)
   }
@@ -59,11 +44,11 @@ fn Parser.accept(edit self, text: [u8]) -> Line {
 
 fn parse_cell(text: [u8]) -> Cell {
   words = text.words().list()
-  [keyword, name, bins, ..] = words else fail Mistake.bad_line
-  if keyword != "cell".bytes or words.size > 4 { fail Mistake.bad_line }
+  [keyword, name, bins, ..] = words else fail Mistake.not_spike_or_cell
+  if keyword != "cell".bytes or words.size > 4 { fail Mistake.not_spike_or_cell }
   Cell {
-    name: parse_name(name) else fail Mistake.bad_name,
-    bins: parse_size(bins) else fail Mistake.bad_line,
+    name: parse_name(name) else fail Mistake.bad_cell_name,
+    bins: parse_size(bins) else fail Mistake.not_spike_or_cell,
     width: if words.get(3) is some(word) {
       parse_width(word) else fail Mistake.bad_width
     } else {

@@ -1,7 +1,7 @@
 // Reads and writes lines, and prints reports.
 part of main
 
-fn each_line<E>(edit input: io.Reader, handle: fn([u8]) fails E | io.Error) {
+fn each_line<E>(edit input: io.Reader, handle: fn([u8]) fails E | Mistake | io.Error) {
   var splitter = lines.Splitter()
   while input.fill(1) > 0 {
     splitter.feed(input.buffered(), handle) catch lines.TooLong(line) {
