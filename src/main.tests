@@ -6,6 +6,9 @@ import server/scenarios {
 
 const recording = "cell pairs 100\n10\n12\n30\n32\n50\n52\n70\n72\n90\n92\ncell quiet 40\n"
 
+// What the file "old" holds at first.
+const old_text = "keep me"
+
 const mixed_times = """
   # two mixed cells
   unit,spike_time
@@ -24,7 +27,7 @@ fn with_program(program: concurrent fn() -> u8, scene: fn()) {
   scenarios.run(
     program,
     autostart: false,
-    files: [("in", recording), ("times", mixed_times), ("old", "keep me")],
+    files: [("in", recording), ("times", mixed_times), ("old", old_text)],
     scene,
   )
 }
@@ -40,14 +43,22 @@ fn main_or_warning() -> u8 {
   }
 }
 
-fn compressed_recording() -> List<u8> {
-  expect run_command("compress in -o packed").exit_code == 0
-  read_file_bytes("packed") else panic("compress saved nothing")
-}
+fn saved_bytes(name: Str) -> List<u8> { read_file_bytes(name) else panic("nothing was saved") }
+
+// Compresses `recording` into the file "packed".
+fn save_packed() { expect run_command("compress in -o packed").exit_code == 0 }
 
 fn failure(exit_code: u8, message: Str) -> CommandResult {
   CommandResult { exit_code, stderr: "spikes: {message}\n" }
 }
+
+// Runs a command with `-o old`. It has to exit with 1 and just this message, and keep that file.
+fn expect_refusal(command: Str, message: Str) {
+  expect run_command("{command} -o old") == failure(1, message)
+  expect_old_file()
+}
+
+fn expect_old_file() { expect read_file("old") == old_text }
 
 test "a recording comes back" with scenarios {
   with_tool(() => {
@@ -71,7 +82,7 @@ test "the report's actual bits are those in the file" with scenarios {
   with_tool(() => {
     write_file("one", recording.cut_text("cell quiet").0)
     report = run_command("compress one -o packed").stdout
-    file = read_file_bytes("packed") else panic("compress saved nothing")
+    file = saved_bytes("packed")
 
     // The signature and the end take 13 bytes, the header 22, and the block 12 besides its code.
     actual = (8.0 * F64(file.size - 47) / 10.0).to_fixed(3)
@@ -81,7 +92,8 @@ test "the report's actual bits are those in the file" with scenarios {
 
 test "a truncated file is refused, and leaves no output" with scenarios {
   with_tool(() => {
-    file = compressed_recording()
+    save_packed()
+    file = saved_bytes("packed")
     for size in 0..file.size {
       write_file("cut", file[..size])
       expect run_command("decompress cut -o out")
@@ -93,21 +105,24 @@ test "a truncated file is refused, and leaves no output" with scenarios {
 
 test "a damaged file is refused, and leaves the old output alone" with scenarios {
   with_tool(() => {
-    var file = compressed_recording()
+    save_packed()
+    var file = saved_bytes("packed")
     file[file.size - 1] ^= 1
     write_file("damaged", file)
-    expect run_command("decompress damaged -o old")
-      == failure(1, "the file is refused: it's damaged: a checksum doesn't match")
-    expect read_file("old") == "keep me"
+    expect_refusal(
+      "decompress damaged",
+      "the file is refused: it's damaged: a checksum doesn't match",
+    )
   })
 }
 
 test "a mistake in a recording is reported, and leaves the old output alone" with scenarios {
   with_tool(() => {
     write_file("bad", "cell a 10\n4\n4\n")
-    expect run_command("compress bad -o old")
-      == failure(1, "line 3: each spike has to be in a later bin than the one before")
-    expect read_file("old") == "keep me"
+    expect_refusal(
+      "compress bad",
+      "line 3: each spike has to be in a later bin than the one before",
+    )
   })
 }
 
@@ -116,7 +131,8 @@ test "a reader that leaves the report unread doesn't make compress fail" with sc
     command = start_command("compress in -o old")
     command.close_output()
     expect command.wait_for_exit(1s) == 0 and command.stderr() == ""
-    expect read_file_bytes("old") == compressed_recording()
+    save_packed()
+    expect saved_bytes("old") == saved_bytes("packed")
   })
 }
 
@@ -140,7 +156,7 @@ test "a missing file or a wrong option exits with 2" with scenarios {
 test "whatever fails, the output is the old one or the new one" with scenarios {
   set_time_limit(120s)
   with_program(main_or_warning, () => {
-    _ = compressed_recording()
+    save_packed()
     check_all_or_nothing(
       each(
         "simulate --seconds 1 -o old",
@@ -156,7 +172,7 @@ test "whatever fails, the output is the old one or the new one" with scenarios {
 
 test "two commands that share a file act as if one ran after the other" with scenarios {
   with_tool(() => {
-    _ = compressed_recording()
+    save_packed()
     check_concurrent(
       "compress in -o packed -d 1",
       each("compress in -o packed", "decompress packed -o out", "bin times -o packed --seconds 3"),
@@ -210,11 +226,10 @@ const crowded_times =
 test "spikes in one bin are refused, or else merged and reported" with scenarios {
   with_tool(() => {
     write_file("times", crowded_times)
-    expect run_command("bin times -o old --seconds 2") == failure(
-      1,
+    expect_refusal(
+      "bin times --seconds 2",
       "line 5: this cell already has a spike in that bin (try a smaller --width, or --merge)",
     )
-    expect read_file("old") == "keep me"
 
     expect run_command("bin times -o old --seconds 2 --merge")
       == CommandResult { stdout: "c: merged 2 of 4 spikes\nb: merged 1 of 2 spikes\n" }
@@ -226,9 +241,10 @@ test "spikes in one bin are refused, or else merged and reported" with scenarios
 test "merging doesn't excuse a time that's out of order" with scenarios {
   with_tool(() => {
     write_file("times", "a,0.5\nb,0.7\nb,0.6\na,2\n")
-    expect run_command("bin times -o old --seconds 2 --merge")
-      == failure(1, "line 3: the time is in an earlier bin than this cell's last spike")
-    expect read_file("old") == "keep me"
+    expect_refusal(
+      "bin times --seconds 2 --merge",
+      "line 3: the time is in an earlier bin than this cell's last spike",
+    )
   })
 }
 
@@ -252,7 +268,7 @@ test "bin exits with 2 for a missing or wrong length, or a wrong width" with sce
       "--seconds 3 --width 4ms",
     )
     expect run_command("bin times -o old {options}").exit_code == 2
-    expect read_file("old") == "keep me"
+    expect_old_file()
   })
 }
 
@@ -357,7 +373,7 @@ test "--csv needs a file" with scenarios {
   with_tool(() => {
     ended = run_command("compress in -o old --csv")
     expect ended.exit_code == 2 and ended.stdout == "" and ended.stderr.contains("--csv")
-    expect read_file("old") == "keep me"
+    expect_old_file()
   })
 }
 
@@ -370,8 +386,8 @@ test "the CSV is never saved over the input or the compressed file" with scenari
         == failure(2, "the CSV and the compressed file need different names")
     }
 
-    expect read_file("in") == recording and read_file("old") == "keep me"
-    expect read_file("new") is none
+    expect read_file("in") == recording and read_file("new") is none
+    expect_old_file()
   })
 }
 
@@ -383,9 +399,15 @@ test "two new names that differ only in case aren't taken for two files" with sc
   })
 }
 
+const old_csv = "keep me too"
+
+fn expect_both_old_files() {
+  expect read_file("old") == old_text and read_file("csv") == old_csv
+}
+
 test "a bad recording or a missing folder leaves both old outputs alone" with scenarios {
   with_tool(() => {
-    write_file("csv", "keep me too")
+    write_file("csv", old_csv)
     write_file("bad", "cell a 10\ncell b 10\n4\n4\n")
     expect run_command("compress bad -o {each("old", "/dev/null")} --csv csv")
       == failure(1, "line 4: each spike has to be in a later bin than the one before")
@@ -393,7 +415,7 @@ test "a bad recording or a missing folder leaves both old outputs alone" with sc
       == failure(2, "\"x/old\": no such file or folder")
     expect run_command("compress in -o old --csv x/csv")
       == failure(2, "\"x/csv\": no such file or folder")
-    expect read_file("old") == "keep me" and read_file("csv") == "keep me too"
+    expect_both_old_files()
   })
 }
 
@@ -401,8 +423,8 @@ test "wherever the disk fills up, both outputs are old or both are new" with sce
   with_tool(() => {
     write_file("cells", four_cells)
     expect run_command("compress cells -o plain").exit_code == 0
-    packed = read_file_bytes("plain") else panic("compress saved nothing")
-    write_file("csv", "keep me too")
+    packed = saved_bytes("plain")
+    write_file("csv", old_csv)
 
     room = each(0..40) * 10
     main_host().edit_disk(disk => { disk.free_bytes = room })
@@ -412,7 +434,7 @@ test "wherever the disk fills up, both outputs are old or both are new" with sce
       expect read_file_bytes("old") == packed and read_file("csv") == four_cells_csv
     } else {
       expect ended.exit_code == 2 and ended.stderr.contains("the disk is full")
-      expect read_file("old") == "keep me" and read_file("csv") == "keep me too"
+      expect_both_old_files()
     }
   })
 }
@@ -437,7 +459,7 @@ test "two depths that are tried at once leave the CSV of one of them" with scena
 test "whatever fails, the CSV and the compressed file are each the old one or the new one"
     with scenarios {
   with_program(main_or_warning, () => {
-    write_file("csv", "keep me too")
+    write_file("csv", old_csv)
     check_all_or_nothing("compress in -o old --csv csv", ignored_files: [each("csv", "old")])
   })
 }
@@ -467,9 +489,10 @@ test "a recording whose lines end in a lone CR keeps its spikes" with scenarios 
 test "LF, CR LF and a lone CR each count as one line" with scenarios {
   with_tool(() => {
     write_file("times", "unit,time\r\na,0.5\rb,0.1\n\ra,0.4\r")
-    expect run_command("bin times -o old --seconds 1")
-      == failure(1, "line 5: the time is in an earlier bin than this cell's last spike")
-    expect read_file("old") == "keep me"
+    expect_refusal(
+      "bin times --seconds 1",
+      "line 5: the time is in an earlier bin than this cell's last spike",
+    )
   })
 }
 
@@ -497,7 +520,7 @@ fn Sample.text(self, number: Int, is_times: Bool) -> Text {
 // Returns all that a user sees of a command that reads `text`.
 fn outcome(text: Str, is_times: Bool) -> (CommandResult, List<u8>?) {
   write_file("text", text)
-  write_file("old", "keep me")
+  write_file("old", old_text)
   command = if is_times { "bin --seconds 10000" } else { "compress" }
   (run_command("{command} text -o old"), read_file_bytes("old"))
 }
@@ -547,7 +570,7 @@ test "a line may have 64 KiB besides its ending, and a file any number of lines"
     start = "# a note{ending}".repeat(10_000)
     expect outcome(start + "#".repeat(65_536) + ending, is_times).0.exit_code == 0
     expect outcome(start + "#".repeat(65_537) + ending, is_times)
-      == (failure(2, "\"text\": line 10001 is too long"), copy "keep me".bytes)
+      == (failure(2, "\"text\": line 10001 is too long"), copy old_text.bytes)
   })
 }
 
@@ -555,21 +578,21 @@ test "a spike that looks like a comment is refused" with scenarios {
   with_tool(() => {
     (times, number) = each(("#1,0.1\n#2,0.2\nb,0.3\n", 1), ("# a,0.05\nb,0.3\n#1,0.1\n#2,0.2\n", 3))
     write_file("times", times)
-    expect run_command("bin times -o old --seconds 1") == failure(
-      1,
+    expect_refusal(
+      "bin times --seconds 1",
       "line {number}: a cell's name can't start with # "
         + "(rename the cell, or put a space after the # for a comment)",
     )
-    expect read_file("old") == "keep me"
   })
 }
 
 test "a spike that looks like a heading is refused" with scenarios {
   with_tool(() => {
     write_file("times", "a,0.1 # first time\na,0.2\n")
-    expect run_command("bin times -o old --seconds 1")
-      == failure(1, "line 1: expected `NAME,TIME`, with the time in seconds")
-    expect read_file("old") == "keep me"
+    expect_refusal(
+      "bin times --seconds 1",
+      "line 1: expected `NAME,TIME`, with the time in seconds",
+    )
   })
 }
 
@@ -612,13 +635,21 @@ test "joined recordings may have a byte-order mark, and mixed endings" with scen
 test "times with semicolons and decimal commas are refused" with scenarios {
   with_tool(() => {
     write_file("times", "a;0,125\na;0,250\na;1,003\n")
-    expect run_command("bin times -o old --seconds {each(600, 1)}") == failure(
-      1,
+    expect_refusal(
+      "bin times --seconds {each(600, 1)}",
       "line 1: a cell's name can't have a semicolon "
         + "(the form is `NAME,TIME`, with a decimal point)",
     )
-    expect read_file("old") == "keep me"
   })
+}
+
+// Each way to save the file that -o names, and how many syncs that takes.
+table Saver         | command: Str            | syncs: Int {
+  simulate          | "simulate --seconds 1"  | 2
+  bin               | "bin times --seconds 3" | 2
+  compress          | "compress in"           | 2
+  compress_with_csv | "compress in --csv csv" | 5
+  decompress        | "decompress packed"     | 2
 }
 
 const late_warning = "spikes: warning: \"old\" was saved, but the disk reported an error, "
@@ -626,18 +657,11 @@ const late_warning = "spikes: warning: \"old\" was saved, but the disk reported 
 
 test "a command whose very last sync fails exits with 0 and a warning" with scenarios {
   with_tool(() => {
-    _ = compressed_recording()
-    (command, syncs) = each(
-      ("simulate --seconds 1", 2),
-      ("bin times --seconds 3", 2),
-      ("compress in", 2),
-      ("compress in --csv csv", 5),
-      ("decompress packed", 2),
-    )
-
-    good = run_command("{command} -o new")
-    main_host().edit_disk(disk => { disk.syncs_before_failure = syncs - 1 })
-    expect run_command("{command} -o old") == CommandResult { ..good, stderr: late_warning }
+    save_packed()
+    saver = each(Saver.all)
+    good = run_command("{saver.command} -o new")
+    main_host().edit_disk(disk => { disk.syncs_before_failure = saver.syncs - 1 })
+    expect run_command("{saver.command} -o old") == CommandResult { ..good, stderr: late_warning }
     expect read_file_bytes("old") == read_file_bytes("new")
   })
 }
@@ -656,20 +680,13 @@ test "whichever call on the disk fails, the exit code is 0 just if the output wa
     with scenarios {
   set_time_limit(120s)
   with_tool(() => {
-    _ = compressed_recording()
-    command = each(
-      "simulate --seconds 1",
-      "bin times --seconds 3",
-      "compress in",
-      "compress in --csv csv",
-      "decompress packed",
-    )
-
+    save_packed()
+    command = each(Saver.all).command
     expect run_command("{command} -o good").exit_code == 0
-    new = read_file_bytes("good") else panic("nothing was saved")
+    new = saved_bytes("good")
 
     // An old file of the same size is the easiest to take for the new one.
-    had: List<u8>? = each(none, copy "keep me".bytes, List.filled(new.size, u8('x')))
+    had: List<u8>? = each(none, copy old_text.bytes, List.filled(new.size, u8('x')))
     var good_calls = 0, warnings = 0
     loop {
       write_file("old", had else [])
@@ -696,11 +713,11 @@ test "a command says so if the disk won't even show whether the output was repla
     expect run_command("simulate --seconds 1 -o good") == CommandResult {}
     var unknown = 0
     for good_calls in 0..40 {
-      write_file("old", "keep me")
+      write_file("old", old_text)
       main_host().edit_disk(disk => { disk.failing_calls = [good_calls] + List.filled(100, 0) })
       ended = run_command("simulate --seconds 1 -o old")
       main_host().edit_disk(disk => { disk.failing_calls = [] })
-      is_old = read_file("old") == "keep me"
+      is_old = read_file("old") == old_text
       expect is_old != (read_file("old") == read_file("good"))
       if ended.stderr.contains("can't tell whether it was replaced") {
         expect ended.exit_code == 2
@@ -745,10 +762,11 @@ test "simulated times are merged at a wide bin, and reported at a depth of one" 
 test "skipped lines count toward a bad line's number, even if it has no ending" with scenarios {
   with_tool(() => {
     write_file("cells", "# rat 7\r\n\ncell a 10\r9\ncell b 5\n\n5")
-    expect run_command("compress cells -o old")
-      == failure(1, "line 7: the spike is past the cell's last bin (bins count from 0)")
+    expect_refusal(
+      "compress cells",
+      "line 7: the spike is past the cell's last bin (bins count from 0)",
+    )
     write_file("times", "unit,time\na,-0.0\n\na,+.5E0\nb,-1e-99\nb,1\n")
-    expect run_command("bin times -o old --seconds 1") == failure(1, "line 5: the time is negative")
-    expect read_file("old") == "keep me"
+    expect_refusal("bin times --seconds 1", "line 5: the time is negative")
   })
 }
