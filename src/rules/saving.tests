@@ -1,4 +1,5 @@
 // Rule 7 in NOTES.md: an input is never overwritten, and a command that fails keeps the old output.
+// test/run.sh and test/disk_errors.sh try the same on real files.
 import server/scenarios {
   CommandResult, check_all_or_nothing, check_concurrent, main_host, read_file, read_file_bytes,
   remove_file, run_command, start_command, write_file,
