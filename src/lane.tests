@@ -1,4 +1,5 @@
-import random { Rng }
+import random
+import ./draws { any_below, any_between }
 import ./evidence { Count, Evidence, count_limit }
 import ./probability { Probability }
 
@@ -22,9 +23,6 @@ fn expect_same_as_evidence(bins: Count, spikes: Count, weight: Weight, deeper: P
   }
 }
 
-// Any number of digits is as likely as any other.
-fn any_scale(edit rng: Rng, limit: Int) -> Int { rng.below(limit) >> rng.below(31) }
-
 test "a lane agrees with the plain arithmetic at every limit" {
   bins: Count = each(0, 1, 2, 1 << 22, count_limit - 2, count_limit - 1)
   for spikes in [0, bins / 2, bins] {
@@ -47,13 +45,12 @@ test "and where an estimate is a whole number, or as close to one as it can be" 
 test "and at every scale" (seed: Int) {
   var rng = random.new(seed)
   for _ in 0..100 {
-    bins = any_scale(edit rng, count_limit)
-    weight = min_weight + any_scale(edit rng, one - 2 * min_weight)
+    bins = any_below(edit rng, count_limit)
     expect_same_as_evidence(
       u32(bins),
-      u32(any_scale(edit rng, bins + 1)),
-      u32(if rng.chance(0.5) { weight } else { one - weight }),
-      1 + any_scale(edit rng, one - 1),
+      u32(any_below(edit rng, bins + 1)),
+      u32(any_between(edit rng, min_weight, one - min_weight)),
+      1 + any_below(edit rng, one - 1),
     )
   }
 }

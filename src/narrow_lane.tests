@@ -1,17 +1,12 @@
-import random { Rng }
+import random
+import ./draws { any_between }
 import ./evidence { Evidence, count_limit, min_weight }
-
-// Any number of digits is as likely as any other, counting from either end of the range.
-fn any_scale(edit rng: Rng, low: Int, high: Int) -> Int {
-  distance = rng.below(high - low + 1) >> rng.below(31)
-  if rng.chance(0.5) { low + distance } else { high - distance }
-}
 
 test "a mix is exact, and so is a weight's change when its bounds are close" (seed: Int) {
   var rng = random.new(seed), agreed = 0
   for _ in 0..300 {
-    weight = u32(any_scale(edit rng, min_weight, one - min_weight))
-    (own, deeper) = (any_scale(edit rng, 1, one - 1), any_scale(edit rng, 1, one - 1))
+    weight = u32(any_between(edit rng, min_weight, one - min_weight))
+    (own, deeper) = (any_between(edit rng, 1, one - 1), any_between(edit rng, 1, one - 1))
     mixed = Evidence.of(0, 0, weight).mix(own, deeper)
     expect mix(weight, u32(own), u32(deeper)) == mixed
 
@@ -33,8 +28,8 @@ test "a mix is exact, and so is a weight's change when its bounds are close" (se
 test "the next estimate is exact" (seed: Int) {
   var rng = random.new(seed)
   for _ in 0..300 {
-    divisor = any_scale(edit rng, min_divisor, count_limit - 1)
-    dividend = (2 * any_scale(edit rng, 0, divisor - 1) + 1) * (one / 2)
+    divisor = any_between(edit rng, min_divisor, count_limit - 1)
+    dividend = (2 * any_between(edit rng, 0, divisor - 1) + 1) * (one / 2)
     per_bin =
       next_reciprocal(next_reciprocal(reciprocal(u32(divisor - 1)), u32(divisor)), u32(divisor + 1))
     expect next_estimate(
