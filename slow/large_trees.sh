@@ -4,6 +4,7 @@
 # folder, with the built program's path in PROGRAM.
 set -eu
 
+. "$(dirname "$0")/../test/noise.sh"
 . "$(dirname "$0")/../test/peaks.sh"
 
 export STET_CORES=1

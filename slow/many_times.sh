@@ -8,6 +8,6 @@ set -eu
 expect_binned 300 13400
 short=$bin_peak
 expect_binned 300 67000
-compare "binning mixed cells" "$short" "$bin_peak" 32
+expect_level "binning mixed cells" "$short" "$bin_peak" 32
 expect_binned 2 10000000 99
-compare "binning cells that are too large to hold" "$short" "$bin_peak" 32
+expect_level "binning cells that are too large to hold" "$short" "$bin_peak" 32

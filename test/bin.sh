@@ -13,7 +13,7 @@ cmp cells binned
 expect_binned 300 12000
 short=$bin_peak
 expect_binned 300 20000
-compare "binning mixed cells" "$short" "$bin_peak" 32
+expect_level "binning mixed cells" "$short" "$bin_peak" 32
 
 # The most cells, with the longest names.
 seq -f '%0255g,0' 10000 > times
@@ -22,4 +22,4 @@ for _ in $(seq 20); do cat times; done > repeated
 long=$(peak bin repeated -o merged --seconds 1 --merge)
 cmp binned merged
 test "$(grep -c ': merged 19 of 20 spikes$' report)" = 10000
-compare "binning the most cells" "$short" "$long" 32
+expect_level "binning the most cells" "$short" "$long" 32

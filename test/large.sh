@@ -2,6 +2,8 @@
 # Runs millions of bins through the built program, $PROGRAM. It runs in an empty folder.
 set -eu
 
+. "$(dirname "$0")/noise.sh"
+
 round_trip() {
   "$PROGRAM" compress "$1" -o packed --depth "$2" > report
   "$PROGRAM" decompress packed -o restored
@@ -38,16 +40,8 @@ expect_saving sluggish-1 13 16
 expect_saving rhythmic-1 34 37
 expect_saving memoryless-1 -0.2 0.2
 
-# Coin flips make a new context in almost every bin, which fills the tree. The generator is written
-# out so that every awk gives the same ones.
-awk 'BEGIN {
-  print "cell noise 2000000"
-  state = 1
-  for (bin = 0; bin < 2000000; bin++) {
-    state = state * 16807 % 2147483647
-    if (state < 1073741824) print bin
-  }
-}' > noise
+# These are enough coin flips to fill the tree.
+noise 1 2000000 > noise
 round_trip noise 64
 grep -q 'The tree for noise filled up' report
 expect_saving noise -0.1 0.1

@@ -3,6 +3,7 @@
 # in an empty folder.
 set -eu
 
+. "$(dirname "$0")/noise.sh"
 . "$(dirname "$0")/peaks.sh"
 
 # Prints a cell of $1 blocks. Each has a spike in its last bin, so it takes the most room in a batch.
@@ -37,7 +38,7 @@ repeat 100000 "cell $(printf %0255d 0) 1" > long
 expect_capped "cells with the longest names" 24 32
 short=$(peak compress short -o short.spk --csv csv)
 long=$(peak compress long -o long.spk --csv csv)
-compare "saving their CSV" "$short" "$long" 24
+expect_level "saving their CSV" "$short" "$long" 24
 
 for _ in $(seq 130); do echo "cell busy 15000"; seq 0 14999; done > short
 cat short short short > long
@@ -49,13 +50,13 @@ repeat 2000000 "# a comment, and a blank line
 " > long
 short=$(peak compress short -o short.spk)
 long=$(peak compress long -o long.spk)
-compare "compressing skipped lines" "$short" "$long" 24
+expect_level "compressing skipped lines" "$short" "$long" 24
 
 short=$(peak simulate -o /dev/null)
 long=$(peak simulate -o /dev/null --cells 200000 --seconds 1)
-compare "simulating more cells" "$short" "$long" 24
+expect_level "simulating more cells" "$short" "$long" 24
 long=$(peak simulate -o /dev/null --seconds 20000)
-compare "simulating more time" "$short" "$long" 24
+expect_level "simulating more time" "$short" "$long" 24
 
 noise 30000 5 > short
 noise 150000 5 > long

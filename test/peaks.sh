@@ -8,35 +8,25 @@ fi
 # Prints a command's peak memory in KiB.
 peak() { env time -f %M -o peak "$PROGRAM" "$@" > report && cat peak; }
 
-compare() {
-  echo "$1: $2 KiB, and $3 KiB for the longer one"
-  test "$3" -le $(($2 + 4096))
-  test "$3" -le $(($4 * 1024))
+# Checks the peaks of one job on a shorter input and on a longer one. The longer may take 4 MiB more,
+# and may not pass the cap.
+expect_level() {
+  job=$1 short_kib=$2 long_kib=$3 cap_mib=$4
+  echo "$job: $short_kib KiB, and $long_kib KiB for the longer one"
+  test "$long_kib" -le $((short_kib + 4096))
+  test "$long_kib" -le $((cap_mib * 1024))
 }
 
-# The recording `long` may take 4 MiB more than `short`, and $2 MiB in all, at depth $3.
+# Does the same for compressing and decompressing the recordings in the files `short` and `long`.
 expect_capped() {
-  short=$(peak compress short -o short.spk --depth "$3")
-  long=$(peak compress long -o long.spk --depth "$3")
-  compare "compressing $1" "$short" "$long" "$2"
+  subject=$1 cap_mib=$2 depth=$3
+  short=$(peak compress short -o short.spk --depth "$depth")
+  long=$(peak compress long -o long.spk --depth "$depth")
+  expect_level "compressing $subject" "$short" "$long" "$cap_mib"
   short=$(peak decompress short.spk -o restored)
   long=$(peak decompress long.spk -o restored)
-  compare "decompressing $1" "$short" "$long" "$2"
+  expect_level "decompressing $subject" "$short" "$long" "$cap_mib"
   cmp long restored
-}
-
-# Prints $1 cells of $2 coin flips.
-noise() {
-  awk -v cells="$1" -v bins="$2" 'BEGIN {
-    state = 1
-    for (cell = 0; cell < cells; cell++) {
-      print "cell noise", bins
-      for (bin = 0; bin < bins; bin++) {
-        state = state * 16807 % 2147483647
-        if (state < 1073741824) print bin
-      }
-    }
-  }'
 }
 
 # Bins $1 mixed cells that each have $2 spikes, checks the whole recording, and leaves the peak in
