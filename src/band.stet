@@ -5,13 +5,13 @@
 // band is a tree over that history alone, and each of its rows holds eight nodes of the context
 // tree, one in each lane. One walk down it predicts eight bins, and no two lanes share a node.
 //
-// As in src/context_tree.stet, nothing is stored below a row that only one history has reached.
+// As in the plain tree, nothing is stored below a row that only one history has reached.
 part proofs/band
 
-import ./context_tree { Tree }
 import ./evidence { Evidence, Weight, count_limit }
 import ./formula { is_probability }
 import ./lane { Fraction }
+import ./plain_tree { PlainTree }
 import ./probability { one }
 
 pub const lanes = 8
@@ -462,7 +462,7 @@ fn Band.attach(edit self, parent: u32, level: Reach, history: u64, take row: Row
 pub fn Band.copy_lane(
   self,
   age: Reach,
-  edit tree: Tree,
+  edit tree: PlainTree,
   parent: u32,
   from: u32 = root,
   level: Int = 0,

@@ -5,7 +5,7 @@ import ./probability { Probability }
 data Run { older: u64, silent_lanes: Int where 0 <= it <= lanes + 1 }
 
 // Compares a band with a tree that has a node for each lane, level and history.
-fn expect_plain_predictions(reach: Reach, runs: [Run]) {
+fn expect_same_as_nodes(reach: Reach, runs: [Run]) {
   asks_ahead = each(false, true)
   var band = Band(reach), nodes = Map<(Int, Int, u64), Evidence>()
   for at, run in runs {
@@ -31,7 +31,7 @@ fn expect_plain_predictions(reach: Reach, runs: [Run]) {
 }
 
 test "each lane predicts as a plain tree does" (reach: Reach, runs: List<Run>) {
-  expect_plain_predictions(reach, runs)
+  expect_same_as_nodes(reach, runs)
 }
 
 test "and so it does when histories repeat, and share long stretches" {
@@ -43,7 +43,7 @@ test "and so it does when histories repeat, and share long stretches" {
     }
   })
 
-  expect_plain_predictions(each(0, 1, 7, 8, 62, 63), runs)
+  expect_same_as_nodes(each(0, 1, 7, 8, 62, 63), runs)
 }
 
 test "estimates stay exact after millions of runs" {

@@ -3,7 +3,7 @@
 import crc
 import ./coder { Bin, Decoder, Encoder }
 import ./predictor { Predictor }
-import ./run_tree { Forecast, no_horizon }
+import ./quick_tree { Forecast, no_horizon }
 import ./probability { Probability }
 
 pub const max_bins = 1 << 18

@@ -1,5 +1,6 @@
 import random
-import ./context_tree { Capacity, Depth, Tree, max_nodes }
+import ./context_tree { Capacity, Depth, max_nodes }
+import ./plain_tree { PlainTree }
 
 fn offsets(bins: [Bool]) -> List<Offset> {
   var spikes = List<Offset>()
@@ -25,7 +26,7 @@ test "blocks come back one after another, even from a tree that fills" (
 
 // Compares each block's code with what the plain tree gives, one bin at a time.
 fn expect_plain_codes(depth: Depth, capacity: Capacity, blocks: [List<Bool>]) {
-  var plain = Tree(depth, capacity)
+  var plain = PlainTree(depth, capacity)
   var sender = Predictor(depth, max_bins, capacity), receiver = Predictor(depth, max_bins, capacity)
   for bins in blocks {
     var encoder = Encoder()

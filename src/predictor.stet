@@ -1,15 +1,16 @@
 // Predicts one cell's bins, by the quick tree where it can and by the plain one where it can't.
-import ./context_tree { Capacity, Depth, Tree, max_nodes }
+import ./context_tree { Capacity, Depth, max_nodes }
 import ./evidence { count_limit }
+import ./plain_tree { PlainTree }
 import ./probability { Probability }
-import ./run_tree { Forecast, RunTree }
+import ./quick_tree { Forecast, QuickTree }
 
 // For a smaller depth or a shorter cell, the plain tree is quicker.
 const min_quick_depth = 2
 const min_quick_bins = 32
 
 // The quick tree takes over at the first spike, and hands back shortly before the tree fills.
-type Stage = before_first_spike(Tree) | quick(RunTree) | plain(Tree)
+type Stage = before_first_spike(PlainTree) | quick(QuickTree) | plain(PlainTree)
 
 // `first_bins` counts those up to and including the first spike.
 pub type Predictor { depth: Depth, capacity: Capacity, stage: Stage, first_bins: Size = 0 }
@@ -21,7 +22,7 @@ pub type Predictor { depth: Depth, capacity: Capacity, stage: Stage, first_bins:
 
 // `cell_bins` is the most bins that it will be given. Only the plain tree can halve its counts.
 pub fn Predictor.new(depth: Depth, cell_bins: Size, capacity: Capacity = max_nodes) -> Predictor {
-  tree = Tree(depth, capacity)
+  tree = PlainTree(depth, capacity)
   can_be_quick = depth >= min_quick_depth and min_quick_bins <= cell_bins < count_limit
   Predictor {
     depth,
@@ -80,7 +81,7 @@ pub fn Predictor.known_runs(
 fn Stage.choose_tree(edit self, depth: Depth, capacity: Capacity, first_bins: Size) {
   match self {
     :before_first_spike(plain) => {
-      quick = RunTree.of(depth, capacity, i32(first_bins))
+      quick = QuickTree.of(depth, capacity, i32(first_bins))
       self = if take quick is some(tree) { :quick(tree) } else { :plain(plain) }
     }
     :quick(quick) => if not quick.has_room() { self = :plain(quick.to_plain()) }

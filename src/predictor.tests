@@ -6,7 +6,9 @@ data Run { silent_bins: u8, horizon: u8, piece: u8 }
 // Compares the predictions with the plain tree's. Returns how many runs the quick tree took.
 fn expect_plain_predictions(depth: Depth, capacity: Capacity, runs: [Run]) -> ignorable Int {
   bins = max(runs.sum(run => Int(run.silent_bins) + 1), min_quick_bins)
-  var predictor = Predictor(depth, bins, capacity), plain = Tree(depth, capacity), quick_runs = 0
+  var predictor = Predictor(depth, bins, capacity)
+  var plain = PlainTree(depth, capacity)
+  var quick_runs = 0
   for run in runs {
     quick_runs += Int(predictor.stage is :quick(_))
     var expected = List<Int>(), predicted = List<Int>(), passed = 0

@@ -5,7 +5,7 @@ import ./evidence { Evidence }
 data Run { silent_bins: u8, spare: u8, seed: u8 }
 
 // Compares a spine with its nodes, taken one bin and one level at a time.
-fn expect_plain_predictions(depth: Depth, first_bins: i32, runs: [Run]) {
+fn expect_same_as_nodes(depth: Depth, first_bins: i32, runs: [Run]) {
   var spine = Spine(depth, first_bins)
   var nodes = List.filled(depth + 1, Evidence.of(u32(first_bins), 1, one / 2))
   for run in runs {
@@ -43,7 +43,7 @@ test "the wave predicts as its nodes would, one at a time" (
   first_bins: u16,
   runs: List<Run>,
 ) {
-  expect_plain_predictions(depth, i32(first_bins) + 1, runs.first_items(8))
+  expect_same_as_nodes(depth, i32(first_bins) + 1, runs.first_items(8))
 }
 
 test "and so it does at each vector's edge, with young nodes and with very old ones" {
@@ -51,10 +51,10 @@ test "and so it does at each vector's edge, with young nodes and with very old o
     Run { silent_bins: u8(silent_bins), spare: u8(silent_bins % 3), seed: u8(silent_bins) }
   })
 
-  expect_plain_predictions(each(1, 15, 16, 17, 32, 33, 48, 64), each(1, 1900, 1_000_000_000), runs)
+  expect_same_as_nodes(each(1, 15, 16, 17, 32, 33, 48, 64), each(1, 1900, 1_000_000_000), runs)
 }
 
 test "and up to the last bin of the longest cell that it takes" {
   runs = [Run { silent_bins: 70, spare: 0, seed: 1 }, Run { silent_bins: 8, spare: 0, seed: 2 }]
-  expect_plain_predictions(each(2, 64), count_limit - 1 - 80, runs)
+  expect_same_as_nodes(each(2, 64), count_limit - 1 - 80, runs)
 }

@@ -1,15 +1,16 @@
-// The context tree, rearranged to work a run at a time. A run is the silent bins after a spike, and
-// the spike that ends them.
+// The quick tree: the form of the context tree that takes a run at a time, with vector
+// instructions. A run is the silent bins after a spike, and the spike that ends them.
 //
 // A context is either all silence, and is in the spine, or has a latest spike, and is in the band
-// for that spike's age. The predictions are exactly those of src/context_tree.stet, for as long as
-// that tree wouldn't have filled up or halved a count.
-part proofs/run_tree
+// for that spike's age. The predictions are exactly the plain tree's, for as long as that wouldn't
+// have filled up or halved a count.
+part proofs/quick_tree
 
 import parallel
 import ./band { Band }
-import ./context_tree { Capacity, Tree }
+import ./context_tree { Capacity }
 import ./formula
+import ./plain_tree { PlainTree }
 import ./probability { Probability, one }
 import ./spine { Depth, Spine }
 
@@ -21,7 +22,7 @@ pub const no_horizon: Size = 1 << 31
 pub type Forecast = horizon(Size) | silence_until(F64)
 
 // `older` has the bins before the last spike, with the latest in its lowest bit.
-pub type RunTree {
+pub type QuickTree {
   depth: Depth,
   pub readonly capacity: Capacity,
   spine: Box<Spine>,
@@ -58,22 +59,22 @@ spec fn have_predicted(bands: [Band], bins: Int, older: u64) -> Bool {
 
 // The tree just after a cell's first spike, which was in the last of `bins`. It's none if there
 // would be no room for a run.
-pub fn RunTree.of(depth: Depth, capacity: Capacity, bins: i32) -> RunTree? {
+pub fn QuickTree.of(depth: Depth, capacity: Capacity, bins: i32) -> QuickTree? {
   claim if result is some(tree) { tree.can_finish_run() and tree.capacity == capacity }
 
   bands = List.filled_by(depth.ceil_div(band.lanes), index => Band(depth - 1 - band.lanes * index))
   if spare_rows(depth, capacity, bands) < 0 { return none }
-  tree = RunTree { depth, capacity, spine: Box.of(Spine(depth, bins)), bands }
+  tree = QuickTree { depth, capacity, spine: Box.of(Spine(depth, bins)), bands }
   if tree.has_room() { tree } else { none }
 }
 
 // Whether the run that it's in, or else the next, is sure to keep it within its cap.
-pub spec fn RunTree.can_finish_run(self) -> Bool {
+pub spec fn QuickTree.can_finish_run(self) -> Bool {
   band.lanes * most_rows_with(@bands, @older) + @depth + 1 <= @capacity - 2
 }
 
 // Whether any run is sure to leave the plain tree short of full.
-pub fn RunTree.has_room(self) -> Bool {
+pub fn QuickTree.has_room(self) -> Bool {
   claim if result { @can_finish_run() }
 
   spare_rows(@depth, @capacity, @bands) >= @depth * @bands.size
@@ -94,7 +95,7 @@ fn bands_reached(silent_bins: Size, bands: Size) -> Size {
 // carries on with the same run.
 //
 // A run that outlasts its forecast is started again, without passing on the same bins twice.
-pub inline fn RunTree.run(
+pub inline fn QuickTree.run(
   edit self,
   max_bins: Size,
   forecast: Forecast,
@@ -105,7 +106,7 @@ pub inline fn RunTree.run(
   claim @capacity == old @capacity and if result is none { @can_finish_run() }
 
   // However wrong the forecast, a run is started again only once.
-  claim RunTree.start.calls.size
+  claim QuickTree.start.calls.size
     <= Int(old @spine.silent_bins == 0)
       + Int(old @spine.silent_bins == 0 or old @spine.horizon != no_horizon)
 
@@ -115,7 +116,7 @@ pub inline fn RunTree.run(
   loop {
     invariant have_predicted(@bands, @spine.horizon, @older) and @can_finish_run()
     invariant @spine.silent_bins <= min(before + max_bins, @spine.horizon)
-    invariant RunTree.start.calls.size + Int(@spine.horizon != no_horizon)
+    invariant QuickTree.start.calls.size + Int(@spine.horizon != no_horizon)
       <= Int(before == 0) + Int(before == 0 or old @spine.horizon != no_horizon)
 
     var repeats = observed - @spine.silent_bins
@@ -160,7 +161,7 @@ spec fn are_probabilities(predictions: [[u32; band.lanes]]) -> Bool {
 // Does what `run` would for each of these runs, as far as there's room, and returns how many that
 // was. With their lengths known, no band needs anything from the others or from the spine. So the
 // bands work through a chunk side by side, while the spine works through the chunk before.
-pub fn RunTree.known_runs(
+pub fn QuickTree.known_runs(
   edit self,
   silent_bins: [Size],
   observe: nonblocking fn(Probability),
@@ -192,7 +193,7 @@ spec fn visit_count(runs: [Run], bands: Int) -> Int {
   runs.sum(run => min(run.silent_bins / band.lanes + 1, bands))
 }
 
-fn RunTree.next_runs(edit self, silent_bins: [Size]) -> List<Run> {
+fn QuickTree.next_runs(edit self, silent_bins: [Size]) -> List<Run> {
   proved require @spine.horizon == 0
   claim @depth * visit_count(result, @bands.size) <= spare_rows(@depth, @capacity, @bands)
 
@@ -274,7 +275,7 @@ fn Chunk.pass_through(self, edit spine: Spine, observe: nonblocking fn(Probabili
 }
 
 // Asks only the bands that the run is expected to get to.
-fn RunTree.start(edit self, forecast: Forecast) {
+fn QuickTree.start(edit self, forecast: Forecast) {
   proved require @can_finish_run()
   claim @can_finish_run() and @spine.silent_bins == 0
   claim if forecast is :horizon(bins) { @spine.horizon == bins }
@@ -307,14 +308,14 @@ fn after_run(older: u64, silent_bins: Size) -> u64 {
 }
 
 // Call this only between runs.
-pub fn RunTree.to_plain(self) -> Tree {
-  var tree = Tree.resume(@depth, @capacity, @spine.evidence(0), (@older <<% 1) | 1)
-  @copy_below(0, edit tree, context_tree.root)
+pub fn QuickTree.to_plain(self) -> PlainTree {
+  var tree = PlainTree.resume(@depth, @capacity, @spine.evidence(0), (@older <<% 1) | 1)
+  @copy_below(0, edit tree, plain_tree.root)
   tree
 }
 
 // Copies all that's below a level of the spine, which is `node` in the plain tree.
-fn RunTree.copy_below(self, level: Int, edit tree: Tree, node: u32) {
+fn QuickTree.copy_below(self, level: Int, edit tree: PlainTree, node: u32) {
   if level == @depth { return }
   after_silence = tree.add_child(node, level, @spine.evidence(level + 1), 0)
   @copy_below(level + 1, edit tree, after_silence)

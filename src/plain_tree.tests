@@ -1,7 +1,7 @@
 import random
 import ./probability { one }
 
-fn predictions(edit tree: Tree, bins: [Bool]) -> List<Int> {
+fn predictions(edit tree: PlainTree, bins: [Bool]) -> List<Int> {
   var predicted = List<Int>()
   for is_spike in bins {
     tree.step(spike => {
@@ -14,7 +14,7 @@ fn predictions(edit tree: Tree, bins: [Bool]) -> List<Int> {
 }
 
 // The bits that an ideal coder would spend on the bins.
-fn cost(edit tree: Tree, bins: [Bool]) -> F64 {
+fn cost(edit tree: PlainTree, bins: [Bool]) -> F64 {
   var bits = 0.0
   for at, spike in predictions(edit tree, bins) {
     bits -= (F64(if bins[at] { spike } else { one - spike }) / F64(one)).log2()
@@ -48,8 +48,8 @@ fn textbook_cost(bins: [Bool], depth: Depth) -> F64 {
   -textbook(bins, List.filled_by(bins.size, at => at), 0, depth).log2()
 }
 
-// The same arithmetic as the tree's, with a node for every context and no shortcuts.
-fn plain_predictions(bins: [Bool], depth: Depth) -> List<Int> {
+// The same arithmetic as the plain tree's, with a node for every context and no shortcuts.
+fn every_node_predictions(bins: [Bool], depth: Depth) -> List<Int> {
   var nodes = Map<List<Bool>, Evidence>(), predicted = List<Int>()
   for at, is_spike in bins {
     var mixed: Probability = 1
@@ -78,7 +78,7 @@ test "every train of eight bins costs what the textbook says" {
   depth = each(0, 1, 2, 3, 7, 64)
   for pattern in 0..256 {
     bins = List.filled_by(8, at => (pattern >> at) & 1 == 1)
-    var tree = Tree(depth)
+    var tree = PlainTree(depth)
     expect cost(edit tree, bins).is_near(textbook_cost(bins, depth), 1e-6)
   }
 }
@@ -86,26 +86,26 @@ test "every train of eight bins costs what the textbook says" {
 test "a longer train costs what the textbook says, to a hundredth of a bit" {
   bins = random_bins(each(0..3), 600, each(0.03, 0.3))
   depth = each(4, 32, 64)
-  var tree = Tree(depth)
+  var tree = PlainTree(depth)
   expect (cost(edit tree, bins) - textbook_cost(bins, depth)).abs() < 0.01
 }
 
 test "leaving out unbranched nodes changes no prediction" (bins: List<Bool>, depth: Depth) {
-  var tree = Tree(depth)
-  expect predictions(edit tree, bins) == plain_predictions(bins, depth)
+  var tree = PlainTree(depth)
+  expect predictions(edit tree, bins) == every_node_predictions(bins, depth)
 }
 
 test "nor does it in a sparse train, where histories share long stretches" {
   bins = random_bins(1, 400, 0.03)
   depth = each(5, 63, 64)
-  var tree = Tree(depth)
-  expect predictions(edit tree, bins) == plain_predictions(bins, depth)
+  var tree = PlainTree(depth)
+  expect predictions(edit tree, bins) == every_node_predictions(bins, depth)
 }
 
 test "a rhythm is learned only if the depth reaches back to the last spike" {
   period = each(10, 65)
   bins = List.filled_by(period * 100, at => at % period == 0)
-  var enough = Tree(period - 1), too_short = Tree(period - 2)
+  var enough = PlainTree(period - 1), too_short = PlainTree(period - 2)
   _ = cost(edit enough, bins)
   _ = cost(edit too_short, bins)
   expect cost(edit enough, bins) < 50.0
@@ -114,7 +114,7 @@ test "a rhythm is learned only if the depth reaches back to the last spike" {
 
 test "a full tree stops growing, and goes on learning" {
   capacity = each(30, 31)
-  var tree = Tree(max_depth, capacity)
+  var tree = PlainTree(max_depth, capacity)
   _ = cost(edit tree, random_bins(1, 500, 0.5))
   expect tree.is_full() and capacity - 1 <= tree.nodes.size <= capacity
   expect cost(edit tree, List.filled_by(5000, at => at % 2 == 0)) < 500.0

@@ -1,4 +1,4 @@
-part of run_tree
+part of quick_tree
 
 proof fn one_more_band(runs: [Run], index: Int, depth: Int) {
   require index >= 0
