@@ -93,7 +93,8 @@ pub inline fn estimate(spikes: i32, divisor: i32, reciprocal: F64) -> Fraction {
 pub const max_few_spikes = 1 << 17
 
 // With fewer spikes than that, the guess needs no correction. Its roundings are as if the dividend
-// were off by less than a half, and it's put that far from any multiple of the divisor.
+// were off by less than a half, and it's put that far from any multiple of the divisor. Only the
+// claim and its proof use `_divisor`, to say what `reciprocal` is the reciprocal of.
 pub inline fn estimate_of_few(spikes: i32, _divisor: i32, reciprocal: F64) -> Fraction {
   claim if are_counts(spikes, _divisor) and is_reciprocal(reciprocal, _divisor) {
     if spikes < max_few_spikes { result == formula.estimate(spikes, _divisor) }

@@ -56,7 +56,8 @@ pub inline fn change_bounds(weight: Weight, own: u32, mixed: u32) -> (F32, F32) 
   ((gap * a_little_less).mul_add(scale, rounder), (gap * a_little_more).mul_add(scale, rounder))
 }
 
-// Returns the new weight before it's clamped, given bounds that are equal.
+// Returns the new weight before it's clamped, given bounds that are equal. Only the claim uses
+// `_high`, to say that they are.
 pub inline fn posterior(weight: Weight, own: u32, mixed: u32, low: F32, _high: F32) -> u32 {
   claim if are_bounds(weight, own, mixed, low, _high) and low == _high {
     result == formula.posterior(weight, one - own, one - mixed)

@@ -12,7 +12,7 @@ import ./context_tree { Capacity }
 import ./formula
 import ./plain_tree { PlainTree }
 import ./probability { Probability, one }
-import ./spine { Depth, Spine }
+import ./spine { NonzeroDepth, Spine }
 
 // A horizon that no run gets to.
 pub const no_horizon: Size = 1 << 31
@@ -23,7 +23,7 @@ pub type Forecast = horizon(Size) | silence_until(F64)
 
 // `older` has the bins before the last spike, with the latest in its lowest bit.
 pub type QuickTree {
-  depth: Depth,
+  depth: NonzeroDepth,
   pub readonly capacity: Capacity,
   spine: Box<Spine>,
   bands: List<Band>,
@@ -59,7 +59,7 @@ spec fn have_predicted(bands: [Band], bins: Int, older: u64) -> Bool {
 
 // The tree just after a cell's first spike, which was in the last of `bins`. It's none if there
 // would be no room for a run.
-pub fn QuickTree.of(depth: Depth, capacity: Capacity, bins: i32) -> QuickTree? {
+pub fn QuickTree.of(depth: NonzeroDepth, capacity: Capacity, bins: i32) -> QuickTree? {
   claim if result is some(tree) { tree.can_finish_run() and tree.capacity == capacity }
 
   bands = List.filled_by(depth.ceil_div(band.lanes), index => Band(depth - 1 - band.lanes * index))
@@ -82,7 +82,7 @@ pub fn QuickTree.has_room(self) -> Bool {
 
 // Each of the plain tree's nodes is in the spine or in a lane, and it's full within two nodes of
 // its capacity. A run adds at most `depth` rows to each band that it gets to.
-fn spare_rows(depth: Depth, capacity: Capacity, bands: [Band]) -> Int {
+fn spare_rows(depth: NonzeroDepth, capacity: Capacity, bands: [Band]) -> Int {
   (capacity - 2 - (depth + 1)).floor_div(band.lanes) - bands.sum(band => Int(band.row_count()))
 }
 
@@ -212,7 +212,12 @@ fn QuickTree.next_runs(edit self, silent_bins: [Size]) -> List<Run> {
   runs
 }
 
-fn predict_runs(edit bands: [Band], runs: [Run], _depth: Depth) -> List<List<[u32; band.lanes]>> {
+// Only the claims and their proof use `_depth`, to limit the rows that the runs add.
+fn predict_runs(
+  edit bands: [Band],
+  runs: [Run],
+  _depth: NonzeroDepth,
+) -> List<List<[u32; band.lanes]>> {
   proved require are_within(bands, _depth)
   claim are_within(bands, _depth)
   claim result.size == bands.size and every of_band in result { are_probabilities(of_band) }

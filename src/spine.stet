@@ -21,12 +21,15 @@ import ./probability { Probability, fraction_bits, one }
 import ./spine_model { Nodes, Model }
 
 const max_levels = 64
-const width = 16
+
+// How many of src/narrow_lane.stet's lanes fit in a vector. Of the wider ones, it holds `lanes`.
+const narrow_lanes = 16
 
 // With room for the leaf, rounded up to a whole vector.
 const node_slots = max_levels + lanes
 
-pub type Depth = Int where 1 <= it <= max_levels
+// The context tree's depths, but for 0, where the wave would have no level to work on.
+pub type NonzeroDepth = Int where 1 <= it <= max_levels
 
 type Levels = [u32; max_levels]
 
@@ -56,7 +59,7 @@ pub type Spine {
   stored: Stored,
   wave: Wave = Wave {},
   trail: [Step; max_levels] = [Step {}; max_levels],
-  pub readonly depth: Depth,
+  pub readonly depth: NonzeroDepth,
   pub readonly horizon: Size = 0,
   pub readonly silent_bins: Size = 0,
   from_bands: ProofOnly<Levels> = proof_only([1; max_levels]),
@@ -95,7 +98,7 @@ pub spec fn Spine.has_entered(self, bins: Int) -> Bool {
 }
 
 // The spine just after a cell's first spike. Until then, every level has seen every bin.
-pub fn Spine.new(depth: Depth, bins: i32) -> Spine {
+pub fn Spine.new(depth: NonzeroDepth, bins: i32) -> Spine {
   require 1 <= bins < count_limit
 
   Spine {
@@ -138,17 +141,17 @@ pub simd fn Spine.start(edit self, horizon: Size) {
 
   (@horizon, @silent_bins) = (horizon, 0)
   @from_bands = proof_only(@wave.deeper)
-  for vector in 0..@live_levels().ceil_div(width) {
-    first = width * vector
-    var remainders = [u32(0); width]
-    for k in 0..width {
+  for vector in 0..@live_levels().ceil_div(narrow_lanes) {
+    first = narrow_lanes * vector
+    var remainders = [u32(0); narrow_lanes]
+    for k in 0..narrow_lanes {
       remainders[k] =
         remainder(@stored.spikes[first + k], @stored.divisors[first + k], @stored.own[first + k])
     }
 
-    for k in 0..width { @wave.remainders[first + k] = remainders[k] }
-    for k in 0..width { @wave.weights[first + k] = @stored.weights[first + k] }
-    for k in 0..width { @wave.own[first + k] = @stored.own[first + k] }
+    for k in 0..narrow_lanes { @wave.remainders[first + k] = remainders[k] }
+    for k in 0..narrow_lanes { @wave.weights[first + k] = @stored.weights[first + k] }
+    for k in 0..narrow_lanes { @wave.own[first + k] = @stored.own[first + k] }
   }
 
   spec at = @place()
@@ -188,9 +191,14 @@ pub inline fn Spine.advance(edit self, end: Size, observe: fn(Probability) -> Bo
     invariant @silent_bins == old @silent_bins or (old @silent_bins < end and @silent_bins <= end)
 
     levels = @live_levels()
-    vectors = levels.ceil_div(width)
+    vectors = levels.ceil_div(narrow_lanes)
     is_young = @stored.divisors[levels - 1] + @silent_bins < narrow_lane.min_divisor
-    stop = if is_young { @silent_bins + 1 } else { min(end, @horizon - width * (vectors - 1)) }
+    stop = if is_young {
+      @silent_bins + 1
+    } else {
+      min(end, @horizon - narrow_lanes * (vectors - 1))
+    }
+
     proof level_has_counts(@nodes(), levels - 1)
     outcome = match vectors {
       1 => @sweep<1>(stop, observe)
@@ -212,7 +220,7 @@ type Outcome = spike | silence | unsure
 // sure of.
 simd fn Spine.sweep<n>(edit self, stop: Size, observe: fn(Probability) -> Bool) -> Outcome {
   proved require @silent_bins < stop <= @horizon and @stored.divisors[0] + stop <= count_limit
-  proved require @can_advance() and n == @live_levels().ceil_div(width)
+  proved require @can_advance() and n == @live_levels().ceil_div(narrow_lanes)
   proved require @place().is_old() or stop == @silent_bins + 1
   spec is_old = (old self).place().is_old()
   claim @model() == (old self).model() and @horizon == old @horizon
@@ -279,19 +287,19 @@ inline fn as_prediction(spike: u32, at: ProofOnly<Place>) -> Probability {
 
 // The wave's first `n` vectors.
 type Registers<n> {
-  weights: [[Weight; width]; n] = [[one / 2; width]; n],
-  own: [[u32; width]; n] = [[0; width]; n],
-  remainders: [[u32; width]; n] = [[0; width]; n],
-  deeper: [[u32; width]; n] = [[0; width]; n],
-  divisors: [[u32; width]; n] = [[0; width]; n],
-  per_bin: [[F32; width]; n] = [[0.0; width]; n],
+  weights: [[Weight; narrow_lanes]; n] = [[one / 2; narrow_lanes]; n],
+  own: [[u32; narrow_lanes]; n] = [[0; narrow_lanes]; n],
+  remainders: [[u32; narrow_lanes]; n] = [[0; narrow_lanes]; n],
+  deeper: [[u32; narrow_lanes]; n] = [[0; narrow_lanes]; n],
+  divisors: [[u32; narrow_lanes]; n] = [[0; narrow_lanes]; n],
+  per_bin: [[F32; narrow_lanes]; n] = [[0.0; narrow_lanes]; n],
 }
 
 inline fn Spine.load<n>(self) -> Registers<n> {
   claim result.are_lanes_of(@wave)
   claim every u in 0..n {
-    every j in 0..width {
-      result.divisors[u][j] == u32.wrap(@stored.divisors[width * u + j] + @silent_bins)
+    every j in 0..narrow_lanes {
+      result.divisors[u][j] == u32.wrap(@stored.divisors[narrow_lanes * u + j] + @silent_bins)
         and if narrow_lane.min_divisor <= result.divisors[u][j] <= count_limit {
           narrow_lane.is_reciprocal(result.per_bin[u][j], result.divisors[u][j])
         }
@@ -300,12 +308,16 @@ inline fn Spine.load<n>(self) -> Registers<n> {
 
   var wave = Registers<n> {}
   for v in 0..n {
-    for k in 0..width { wave.weights[v][k] = @wave.weights[width * v + k] }
-    for k in 0..width { wave.own[v][k] = @wave.own[width * v + k] }
-    for k in 0..width { wave.remainders[v][k] = @wave.remainders[width * v + k] }
-    for k in 0..width { wave.deeper[v][k] = @wave.deeper[width * v + k] }
-    for k in 0..width {
-      wave.divisors[v][k] = u32.wrap(@stored.divisors[width * v + k]) +% u32.wrap(@silent_bins)
+    for k in 0..narrow_lanes { wave.weights[v][k] = @wave.weights[narrow_lanes * v + k] }
+    for k in 0..narrow_lanes { wave.own[v][k] = @wave.own[narrow_lanes * v + k] }
+    for k in 0..narrow_lanes {
+      wave.remainders[v][k] = @wave.remainders[narrow_lanes * v + k]
+    }
+
+    for k in 0..narrow_lanes { wave.deeper[v][k] = @wave.deeper[narrow_lanes * v + k] }
+    for k in 0..narrow_lanes {
+      wave.divisors[v][k] =
+        u32.wrap(@stored.divisors[narrow_lanes * v + k]) +% u32.wrap(@silent_bins)
       wave.per_bin[v][k] = narrow_lane.reciprocal(wave.divisors[v][k])
     }
   }
@@ -317,10 +329,10 @@ inline fn Registers.store(self, edit wave: Wave) {
   claim @are_lanes_of(wave)
 
   for v in 0..n {
-    for k in 0..width { wave.weights[width * v + k] = @weights[v][k] }
-    for k in 0..width { wave.own[width * v + k] = @own[v][k] }
-    for k in 0..width { wave.remainders[width * v + k] = @remainders[v][k] }
-    for k in 0..width { wave.deeper[width * v + k] = @deeper[v][k] }
+    for k in 0..narrow_lanes { wave.weights[narrow_lanes * v + k] = @weights[v][k] }
+    for k in 0..narrow_lanes { wave.own[narrow_lanes * v + k] = @own[v][k] }
+    for k in 0..narrow_lanes { wave.remainders[narrow_lanes * v + k] = @remainders[v][k] }
+    for k in 0..narrow_lanes { wave.deeper[narrow_lanes * v + k] = @deeper[v][k] }
   }
 }
 
@@ -330,14 +342,14 @@ inline fn Registers.take_step(
   edit self,
   edit passed: Step,
   leaf: u32,
-  depth: Depth,
+  depth: NonzeroDepth,
   live_levels: Int,
   at: ProofOnly<Place>,
   is_old: ProofOnly<Bool>,
 ) -> (u32, Bool) {
   proved require at.can_count() and @has_nodes(at, is_old) and @has_deeper(at)
-  proved require depth == at.run.nodes.depth and width * (n - 1) < depth
-  proved require 1 <= at.levels() <= width * n and live_levels == at.next().levels()
+  proved require depth == at.run.nodes.depth and narrow_lanes * (n - 1) < depth
+  proved require 1 <= at.levels() <= narrow_lanes * n and live_levels == at.next().levels()
   proved require leaf == at.visit(depth).mixed and is_probability(leaf)
   claim result.0 == at.visit(0).mixed and is_probability(result.0)
   claim passed.has_visits(at) and @has_deeper(at.next())
@@ -358,16 +370,16 @@ inline fn Registers.take_step(
   (mixed[0][0], is_sure)
 }
 
-inline fn Registers.mix(self) -> [[u32; width]; n] {
+inline fn Registers.mix(self) -> [[u32; narrow_lanes]; n] {
   claim every u in 0..n {
-    every j in 0..width {
+    every j in 0..narrow_lanes {
       result[u][j] == formula.mix(@weights[u][j], @own[u][j], @deeper[u][j])
     }
   }
 
-  var mixed = [[u32(0); width]; n]
+  var mixed = [[u32(0); narrow_lanes]; n]
   for v in 0..n {
-    for k in 0..width {
+    for k in 0..narrow_lanes {
       mixed[v][k] = narrow_lane.mix(@weights[v][k], @own[v][k], @deeper[v][k])
     }
   }
@@ -377,10 +389,10 @@ inline fn Registers.mix(self) -> [[u32; width]; n] {
 
 inline fn Registers.change_bounds(
   self,
-  mixed: [[u32; width]; n],
-) -> ([[F32; width]; n], [[F32; width]; n]) {
+  mixed: [[u32; narrow_lanes]; n],
+) -> ([[F32; narrow_lanes]; n], [[F32; narrow_lanes]; n]) {
   claim every u in 0..n {
-    every j in 0..width {
+    every j in 0..narrow_lanes {
       if is_probability(@own[u][j]) and is_probability(mixed[u][j]) {
         narrow_lane.are_bounds(
           @weights[u][j],
@@ -393,9 +405,9 @@ inline fn Registers.change_bounds(
     }
   }
 
-  var low = [[F32(0); width]; n], high = [[F32(0); width]; n]
+  var low = [[F32(0); narrow_lanes]; n], high = [[F32(0); narrow_lanes]; n]
   for v in 0..n {
-    for k in 0..width {
+    for k in 0..narrow_lanes {
       (low[v][k], high[v][k]) = narrow_lane.change_bounds(@weights[v][k], @own[v][k], mixed[v][k])
     }
   }
@@ -403,13 +415,13 @@ inline fn Registers.change_bounds(
   (low, high)
 }
 
-inline fn Registers.record(self, mixed: [[u32; width]; n], edit passed: Step) {
+inline fn Registers.record(self, mixed: [[u32; narrow_lanes]; n], edit passed: Step) {
   claim @are_recorded(mixed, passed)
 
   for v in 0..n {
-    for k in 0..width { passed.weights[width * v + k] = @weights[v][k] }
-    for k in 0..width { passed.own[width * v + k] = @own[v][k] }
-    for k in 0..width { passed.mixed[width * v + k] = mixed[v][k] }
+    for k in 0..narrow_lanes { passed.weights[narrow_lanes * v + k] = @weights[v][k] }
+    for k in 0..narrow_lanes { passed.own[narrow_lanes * v + k] = @own[v][k] }
+    for k in 0..narrow_lanes { passed.mixed[narrow_lanes * v + k] = mixed[v][k] }
   }
 }
 
@@ -418,9 +430,11 @@ inline fn Registers.count_silence(edit self) {
 
   before = copy self
   for v in 0..n {
-    var own = [u32(0); width], remainders = [u32(0); width], divisors = [u32(0); width]
-    var per_bin = [F32(0); width]
-    for k in 0..width {
+    var own = [u32(0); narrow_lanes]
+    var remainders = [u32(0); narrow_lanes]
+    var divisors = [u32(0); narrow_lanes]
+    var per_bin = [F32(0); narrow_lanes]
+    for k in 0..narrow_lanes {
       invariant every j in 0..k {
         before.count_to(v, j, own[j], remainders[j], divisors[j], per_bin[j])
       }
@@ -441,17 +455,17 @@ inline fn Registers.count_silence(edit self) {
 
 // Returns whether it's sure of the live levels' new weights.
 inline fn reweigh<n>(
-  edit weights: [[Weight; width]; n],
-  own: [[u32; width]; n],
-  mixed: [[u32; width]; n],
-  low: [[F32; width]; n],
-  high: [[F32; width]; n],
+  edit weights: [[Weight; narrow_lanes]; n],
+  own: [[u32; narrow_lanes]; n],
+  mixed: [[u32; narrow_lanes]; n],
+  low: [[F32; narrow_lanes]; n],
+  high: [[F32; narrow_lanes]; n],
   live_levels: Int,
 ) -> Bool {
   claim every u in 0..n {
-    every j in 0..width {
+    every j in 0..narrow_lanes {
       if result
-          and width * u + j < live_levels
+          and narrow_lanes * u + j < live_levels
           and narrow_lane.are_bounds(
             (old weights)[u][j],
             own[u][j],
@@ -464,16 +478,16 @@ inline fn reweigh<n>(
     }
   }
 
-  var posteriors = [[u32(0); width]; n], is_sure = true
+  var posteriors = [[u32(0); narrow_lanes]; n], is_sure = true
   for v in 0..n {
-    for k in 0..width {
+    for k in 0..narrow_lanes {
       posteriors[v][k] =
         narrow_lane.posterior(weights[v][k], own[v][k], mixed[v][k], low[v][k], high[v][k])
     }
   }
 
   prove every u in 0..n {
-    every j in 0..width {
+    every j in 0..narrow_lanes {
       if narrow_lane.are_bounds(weights[u][j], own[u][j], mixed[u][j], low[u][j], high[u][j])
           and low[u][j] == high[u][j] {
         posteriors[u][j] == formula.posterior(weights[u][j], one - own[u][j], one - mixed[u][j])
@@ -484,14 +498,14 @@ inline fn reweigh<n>(
   if first_level<n>((v, k) => low[v][k] != high[v][k]) < live_levels {
     is_sure = first_level<n>((v, k) => high[v][k] - low[v][k] > 1.0) >= live_levels
     for v in 0..n {
-      for k in 0..width {
+      for k in 0..narrow_lanes {
         posteriors[v][k] =
           narrow_lane.settle_posterior(weights[v][k], own[v][k], mixed[v][k], low[v][k], high[v][k])
       }
     }
 
     prove every u in 0..n {
-      every j in 0..width {
+      every j in 0..narrow_lanes {
         if narrow_lane.are_bounds(weights[u][j], own[u][j], mixed[u][j], low[u][j], high[u][j])
             and not high[u][j] - low[u][j] > 1.0 {
           posteriors[u][j] == formula.posterior(weights[u][j], one - own[u][j], one - mixed[u][j])
@@ -504,15 +518,18 @@ inline fn reweigh<n>(
   is_sure
 }
 
-inline fn clamp_weights<n>(edit weights: [[Weight; width]; n], posteriors: [[u32; width]; n]) {
+inline fn clamp_weights<n>(
+  edit weights: [[Weight; narrow_lanes]; n],
+  posteriors: [[u32; narrow_lanes]; n],
+) {
   claim every u in 0..n {
-    every j in 0..width {
+    every j in 0..narrow_lanes {
       weights[u][j] == posteriors[u][j].clamp(min_weight, one - min_weight)
     }
   }
 
   for v in 0..n {
-    for k in 0..width {
+    for k in 0..narrow_lanes {
       weights[v][k] = posteriors[v][k].clamp(min_weight, one - min_weight)
     }
   }
@@ -521,32 +538,36 @@ inline fn clamp_weights<n>(edit weights: [[Weight; width]; n], posteriors: [[u32
 // Returns 64 if there's none.
 inline fn first_level<n>(is_wanted: fn(Int, Int) -> Bool) -> Int {
   claim every u in 0..n {
-    every j in 0..width {
-      if is_wanted(u, j) { result <= width * u + j }
+    every j in 0..narrow_lanes {
+      if is_wanted(u, j) { result <= narrow_lanes * u + j }
     }
   }
 
   var levels = u64(0)
   for v in 0..n {
     var wanted = u16(0)
-    for k in 0..width {
+    for k in 0..narrow_lanes {
       wanted |= if is_wanted(v, k) { u16(1) << k } else { 0 }
     }
 
-    levels |= u64(wanted) << (width * v)
+    levels |= u64(wanted) << (narrow_lanes * v)
   }
 
   levels.trailing_zeros()
 }
 
 // Hands each level's prediction to the level above, and the leaf's to the last that has a weight.
-inline fn toward_root<n>(mixed: [[u32; width]; n], leaf: u32, depth: Depth) -> [[u32; width]; n] {
-  claim if width * (n - 1) < depth { are_passed_up<n>(mixed, result, leaf, depth) }
+inline fn toward_root<n>(
+  mixed: [[u32; narrow_lanes]; n],
+  leaf: u32,
+  depth: NonzeroDepth,
+) -> [[u32; narrow_lanes]; n] {
+  claim if narrow_lanes * (n - 1) < depth { are_passed_up<n>(mixed, result, leaf, depth) }
 
-  var deeper = [[u32(0); width]; n]
+  var deeper = [[u32(0); narrow_lanes]; n]
   for v in 0..n {
-    for k in 0..width {
-      deeper[v][k] = if k + 1 < width {
+    for k in 0..narrow_lanes {
+      deeper[v][k] = if k + 1 < narrow_lanes {
         mixed[v][k + 1]
       } else if v + 1 < n {
         mixed[v + 1][0]
@@ -556,8 +577,8 @@ inline fn toward_root<n>(mixed: [[u32; width]; n], leaf: u32, depth: Depth) -> [
     }
   }
 
-  for k in 0..width {
-    is_above_leaf = i32(width * (n - 1) + k + 1) >= i32(depth)
+  for k in 0..narrow_lanes {
+    is_above_leaf = i32(narrow_lanes * (n - 1) + k + 1) >= i32(depth)
     deeper[n - 1][k] = if is_above_leaf { leaf } else { deeper[n - 1][k] }
   }
 

@@ -5,7 +5,7 @@ import ./evidence { Evidence }
 data Run { silent_bins: u8, spare: u8, seed: u8 }
 
 // Compares a spine with its nodes, taken one bin and one level at a time.
-fn expect_same_as_nodes(depth: Depth, first_bins: i32, runs: [Run]) {
+fn expect_same_as_nodes(depth: NonzeroDepth, first_bins: i32, runs: [Run]) {
   var spine = Spine(depth, first_bins)
   var nodes = List.filled(depth + 1, Evidence.of(u32(first_bins), 1, one / 2))
   for run in runs {
@@ -39,7 +39,7 @@ fn expect_same_as_nodes(depth: Depth, first_bins: i32, runs: [Run]) {
 }
 
 test "the wave predicts as its nodes would, one at a time" (
-  depth: Depth,
+  depth: NonzeroDepth,
   first_bins: u16,
   runs: List<Run>,
 ) {

@@ -4,8 +4,17 @@ import ./evidence { Weight }
 import ./formula
 import ./probability { one }
 
+// The spine's arrays have a slot for each of levels 0 to 64, rounded up to whole vectors of eight.
+// These are the same size so that they can be its arrays. The slots past the depth mean nothing.
+const slots = 64 + 8
+
 // Levels 0 to `depth`, as they are between runs.
-pub spec data Nodes { depth: Int, weights: [Weight; 72], divisors: [i32; 72], spikes: [i32; 72] }
+pub spec data Nodes {
+  depth: Int,
+  weights: [Weight; slots],
+  divisors: [i32; slots],
+  spikes: [i32; slots],
+}
 
 // A level's weight, divisor and spikes.
 pub spec fn Nodes.node(self, level: Int) -> (Int, Int, Int) {

@@ -70,10 +70,10 @@ spec fn Registers.has_nodes(self, at: Place, is_old: Bool) -> Bool {
   opaque
 
   every v in 0..n {
-    every k in 0..width {
-      if width * v + k < at.levels() {
-        at.has_node(width * v + k, @weights[v][k], @own[v][k], @remainders[v][k])
-          and @divisors[v][k] == at.divisor(width * v + k)
+    every k in 0..narrow_lanes {
+      if narrow_lanes * v + k < at.levels() {
+        at.has_node(narrow_lanes * v + k, @weights[v][k], @own[v][k], @remainders[v][k])
+          and @divisors[v][k] == at.divisor(narrow_lanes * v + k)
           and if is_old { narrow_lane.is_reciprocal(@per_bin[v][k], @divisors[v][k]) }
       }
     }
@@ -84,8 +84,8 @@ spec fn Registers.has_deeper(self, at: Place) -> Bool {
   opaque
 
   every v in 0..n {
-    every k in 0..width {
-      if width * v + k < at.levels() { at.has_deeper(width * v + k, @deeper[v][k]) }
+    every k in 0..narrow_lanes {
+      if narrow_lanes * v + k < at.levels() { at.has_deeper(narrow_lanes * v + k, @deeper[v][k]) }
     }
   }
 }
@@ -212,21 +212,21 @@ proof fn level_starts(at: Place, level: Int) {
 
 spec fn Registers.are_lanes_of(self, wave: Wave) -> Bool {
   every u in 0..n {
-    every j in 0..width {
-      @weights[u][j] == wave.weights[width * u + j]
-        and @own[u][j] == wave.own[width * u + j]
-        and @remainders[u][j] == wave.remainders[width * u + j]
-        and @deeper[u][j] == wave.deeper[width * u + j]
+    every j in 0..narrow_lanes {
+      @weights[u][j] == wave.weights[narrow_lanes * u + j]
+        and @own[u][j] == wave.own[narrow_lanes * u + j]
+        and @remainders[u][j] == wave.remainders[narrow_lanes * u + j]
+        and @deeper[u][j] == wave.deeper[narrow_lanes * u + j]
     }
   }
 }
 
-spec fn Registers.are_recorded(self, mixed: [[u32; width]; n], passed: Step) -> Bool {
+spec fn Registers.are_recorded(self, mixed: [[u32; narrow_lanes]; n], passed: Step) -> Bool {
   every u in 0..n {
-    every j in 0..width {
-      @weights[u][j] == passed.weights[width * u + j]
-        and @own[u][j] == passed.own[width * u + j]
-        and mixed[u][j] == passed.mixed[width * u + j]
+    every j in 0..narrow_lanes {
+      @weights[u][j] == passed.weights[narrow_lanes * u + j]
+        and @own[u][j] == passed.own[narrow_lanes * u + j]
+        and mixed[u][j] == passed.mixed[narrow_lanes * u + j]
     }
   }
 }
@@ -241,7 +241,7 @@ spec fn Registers.count_to(
   divisor: u32,
   per_bin: F32,
 ) -> Bool {
-  require 0 <= v < n, 0 <= k < width
+  require 0 <= v < n, 0 <= k < narrow_lanes
 
   if narrow_lane.is_reciprocal(@per_bin[v][k], @divisors[v][k]) and @divisors[v][k] < count_limit {
     divisor == @divisors[v][k] + 1
@@ -252,23 +252,23 @@ spec fn Registers.count_to(
 
 spec fn Registers.have_counted(self, before: Registers<n>, vectors: Int) -> Bool {
   every u in 0..min(vectors, n) {
-    every j in 0..width {
+    every j in 0..narrow_lanes {
       before.count_to(u, j, @own[u][j], @remainders[u][j], @divisors[u][j], @per_bin[u][j])
     }
   }
 }
 
 spec fn are_passed_up<n>(
-  mixed: [[u32; width]; n],
-  deeper: [[u32; width]; n],
+  mixed: [[u32; narrow_lanes]; n],
+  deeper: [[u32; narrow_lanes]; n],
   leaf: u32,
   depth: Int,
 ) -> Bool {
   every u in 0..n {
-    every j in 0..width {
-      if width * u + j + 1 >= depth {
+    every j in 0..narrow_lanes {
+      if narrow_lanes * u + j + 1 >= depth {
         deeper[u][j] == leaf
-      } else if j + 1 < width {
+      } else if j + 1 < narrow_lanes {
         deeper[u][j] == mixed[u][j + 1]
       } else if u + 1 < n {
         deeper[u][j] == mixed[u + 1][0]
@@ -277,11 +277,11 @@ spec fn are_passed_up<n>(
   }
 }
 
-spec fn Registers.has_visits(self, mixed: [[u32; width]; n], at: Place) -> Bool {
+spec fn Registers.has_visits(self, mixed: [[u32; narrow_lanes]; n], at: Place) -> Bool {
   every u in 0..n {
-    every j in 0..width {
-      if width * u + j < at.levels() {
-        at.has_visit(width * u + j, @weights[u][j], @own[u][j], mixed[u][j])
+    every j in 0..narrow_lanes {
+      if narrow_lanes * u + j < at.levels() {
+        at.has_visit(narrow_lanes * u + j, @weights[u][j], @own[u][j], mixed[u][j])
       }
     }
   }
@@ -294,8 +294,8 @@ proof fn lanes_are_loaded<n>(loaded: Registers<n>, wave: Wave, at: Place) {
     are_deeper(wave.deeper, at),
     loaded.are_lanes_of(wave)
   require every u in 0..n {
-    every j in 0..width {
-      loaded.divisors[u][j] == u32.wrap(at.divisor(width * u + j))
+    every j in 0..narrow_lanes {
+      loaded.divisors[u][j] == u32.wrap(at.divisor(narrow_lanes * u + j))
         and if narrow_lane.min_divisor <= loaded.divisors[u][j] <= count_limit {
           narrow_lane.is_reciprocal(loaded.per_bin[u][j], loaded.divisors[u][j])
         }
@@ -306,7 +306,7 @@ proof fn lanes_are_loaded<n>(loaded: Registers<n>, wave: Wave, at: Place) {
 }
 
 proof fn lanes_are_stored<n>(stored: Registers<n>, wave: Wave, at: Place, is_old: Bool) {
-  require n <= 4, stored.are_lanes_of(wave), stored.has_deeper(at), at.levels() <= width * n
+  require n <= 4, stored.are_lanes_of(wave), stored.has_deeper(at), at.levels() <= narrow_lanes * n
   claim are_deeper(wave.deeper, at) and if stored.has_nodes(at, is_old) { wave.has_nodes(at) }
 
   unfold stored.has_nodes(at, is_old)
@@ -316,15 +316,20 @@ proof fn lanes_are_stored<n>(stored: Registers<n>, wave: Wave, at: Place, is_old
         at.has_node(level, wave.weights[level], wave.own[level], wave.remainders[level])
       }
   } by {
-    (u, j) = (level / width, level % width)
+    (u, j) = (level / narrow_lanes, level % narrow_lanes)
     prove stored.deeper[u][j] == wave.deeper[level] and stored.weights[u][j] == wave.weights[level]
   }
 }
 
-proof fn lanes_mix<n>(wave: Registers<n>, mixed: [[u32; width]; n], at: Place, is_old: Bool) {
+proof fn lanes_mix<n>(
+  wave: Registers<n>,
+  mixed: [[u32; narrow_lanes]; n],
+  at: Place,
+  is_old: Bool,
+) {
   require at.can_count(), wave.has_nodes(at, is_old), wave.has_deeper(at)
   require every u in 0..n {
-    every j in 0..width {
+    every j in 0..narrow_lanes {
       mixed[u][j] == formula.mix(wave.weights[u][j], wave.own[u][j], wave.deeper[u][j])
     }
   }
@@ -334,27 +339,27 @@ proof fn lanes_mix<n>(wave: Registers<n>, mixed: [[u32; width]; n], at: Place, i
 
 proof fn lanes_are_recorded<n>(
   wave: Registers<n>,
-  mixed: [[u32; width]; n],
+  mixed: [[u32; narrow_lanes]; n],
   passed: Step,
   at: Place,
 ) {
   require n <= 4,
     wave.has_visits(mixed, at),
     wave.are_recorded(mixed, passed),
-    at.levels() <= width * n
+    at.levels() <= narrow_lanes * n
   claim passed.has_visits(at)
 }
 
 proof fn lanes_pass_up<n>(
   before: Registers<n>,
   after: Registers<n>,
-  mixed: [[u32; width]; n],
+  mixed: [[u32; narrow_lanes]; n],
   leaf: u32,
   at: Place,
 ) {
   spec depth = at.run.nodes.depth
 
-  require at.can_count(), before.has_visits(mixed, at), at.levels() <= width * n
+  require at.can_count(), before.has_visits(mixed, at), at.levels() <= narrow_lanes * n
   require are_passed_up<n>(mixed, after.deeper, leaf, depth),
     leaf == at.visit(depth).mixed,
     is_probability(leaf)
@@ -362,9 +367,9 @@ proof fn lanes_pass_up<n>(
   claim after.has_deeper(at.next())
 
   prove every u in 0..n {
-    every j in 0..width {
-      if width * u + j < at.next().levels() {
-        at.next().has_deeper(width * u + j, after.deeper[u][j])
+    every j in 0..narrow_lanes {
+      if narrow_lanes * u + j < at.next().levels() {
+        at.next().has_deeper(narrow_lanes * u + j, after.deeper[u][j])
       }
     }
   }
@@ -373,7 +378,7 @@ proof fn lanes_pass_up<n>(
 proof fn lanes_learn<n>(
   before: Registers<n>,
   after: Registers<n>,
-  mixed: [[u32; width]; n],
+  mixed: [[u32; narrow_lanes]; n],
   at: Place,
 ) {
   require at.can_count(),
@@ -381,8 +386,8 @@ proof fn lanes_learn<n>(
     before.has_visits(mixed, at),
     after.have_counted(before, n)
   require every u in 0..n {
-    every j in 0..width {
-      if width * u + j < at.next().levels() {
+    every j in 0..narrow_lanes {
+      if narrow_lanes * u + j < at.next().levels() {
         after.weights[u][j]
           == formula.reweigh(before.weights[u][j], one - before.own[u][j], one - mixed[u][j])
       }
@@ -392,16 +397,20 @@ proof fn lanes_learn<n>(
   claim after.has_nodes(at.next(), true)
 
   prove every u in 0..n {
-    every j in 0..width {
-      if width * u + j < at.next().levels() {
-        at.next()
-          .has_node(width * u + j, after.weights[u][j], after.own[u][j], after.remainders[u][j])
+    every j in 0..narrow_lanes {
+      if narrow_lanes * u + j < at.next().levels() {
+        at.next().has_node(
+          narrow_lanes * u + j,
+          after.weights[u][j],
+          after.own[u][j],
+          after.remainders[u][j],
+        )
       }
     }
   } by {
     level_learns(
       at,
-      width * u + j,
+      narrow_lanes * u + j,
       before.weights[u][j],
       before.own[u][j],
       before.remainders[u][j],
