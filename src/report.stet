@@ -6,11 +6,6 @@ import ./archive { Summary }
 import ./context_tree { Depth }
 import ./width { micros_per_second, one_ms }
 
-const headings: List<Text> = ["cell", "bins", "spikes", "Hz", "rate only", "actual", "saved"]
-
-// The widths go after the bins, in a table that has a cell which isn't at 1 ms.
-const width_column = 2
-
 // A table has to be held whole to line up its columns, so more cells than this start another.
 const max_rows = 10_000
 
@@ -31,14 +26,10 @@ pub fn Report.finish(take self) -> Text { table_of(@summaries, @depth) }
 
 fn table_of(summaries: [Summary], depth: Depth) -> Text {
   var text = "Bits per spike, from the firing rate only, and with {depth.with_noun("bin", "bins")} of history:\n\n"
-  var rows = [headings] + summaries.map(row)
-  if summaries.any(summary => summary.cell.width != one_ms) {
-    rows[0].insert(width_column, "width")
-    for at, summary in summaries { rows[at + 1].insert(width_column, "{summary.cell.width}ms") }
-  }
-
-  alignments = List.filled_by(rows[0].size, at => if at == 0 { unicode.Align.left } else { :right })
-  text.add(unicode.format_table(rows, alignments))
+  columns = columns_of(has_widths: summaries.any(summary => summary.cell.width != one_ms))
+  headings: List<Text> = columns.map(column => copy column.heading)
+  rows = [headings] + summaries.map(summary => row(summary, columns))
+  text.add(unicode.format_table(rows, columns.map(column => column.align)))
   for summary in summaries {
     if summary.filled_tree {
       text.add(
@@ -50,21 +41,66 @@ fn table_of(summaries: [Summary], depth: Depth) -> Text {
   text
 }
 
-fn row(summary: Summary) -> List<Text> {
-  figures = figures_of(summary)
-  [
-    summary.cell.name,
-    summary.cell.bins.with_commas(),
-    summary.spikes.with_commas(),
-    figures.hz else "-",
-    figures.rate_only else "-",
-    figures.actual else "-",
-    figures.saved_percent.map(percent => "{percent}%") else "-",
-  ]
+table Column | heading: Str | align: unicode.Align {
+  cell       | "cell"       | :left
+  bins       | "bins"       | :right
+  width      | "width"      | :right
+  spikes     | "spikes"     | :right
+  hz         | "Hz"         | :right
+  rate_only  | "rate only"  | :right
+  actual     | "actual"     | :right
+  saved      | "saved"      | :right
 }
 
-pub const csv_heading =
-  "cell,bins,width_ms,depth,spikes,hz,rate_only,actual,saved_percent,tree_full\n"
+fn row(summary: Summary, columns: [Column]) -> List<Text> {
+  figures = figures_of(summary)
+  columns.map(column => match column {
+    :cell => summary.cell.name
+    :bins => summary.cell.bins.with_commas()
+    :width => "{summary.cell.width}ms"
+    :spikes => summary.spikes.with_commas()
+    :hz => figures.hz else "-"
+    :rate_only => figures.rate_only else "-"
+    :actual => figures.actual else "-"
+    :saved => figures.saved_percent.map(percent => "{percent}%") else "-"
+  })
+}
+
+// A table only has widths if one of its cells isn't at 1 ms.
+fn columns_of(has_widths: Bool) -> List<Column> {
+  Column.all.filter(column => has_widths or column is not :width)
+}
+
+// The CSV's columns, in order. Their names are its headings.
+type Field =
+  | cell
+  | bins
+  | width_ms
+  | depth
+  | spikes
+  | hz
+  | rate_only
+  | actual
+  | saved_percent
+  | tree_full
+
+fn csv_row(summary: Summary, depth: Depth) -> List<Text> {
+  figures = figures_of(summary)
+  Field.all.map(field => match field {
+    :cell => summary.cell.name
+    :bins => "{summary.cell.bins}"
+    :width_ms => "{summary.cell.width}"
+    :depth => "{depth}"
+    :spikes => "{summary.spikes}"
+    :hz => figures.hz else ""
+    :rate_only => figures.rate_only else ""
+    :actual => figures.actual else ""
+    :saved_percent => figures.saved_percent else ""
+    :tree_full => if summary.filled_tree { "1" } else { "0" }
+  })
+}
+
+pub const csv_heading: Text = Field.all.map(field => field.name).join(",") + "\n"
 
 pub fn csv_line(summary: Summary, depth: Depth) -> Text {
   var line = ""
@@ -72,39 +108,38 @@ pub fn csv_line(summary: Summary, depth: Depth) -> Text {
   line
 }
 
-fn csv_row(summary: Summary, depth: Depth) -> List<Text> {
-  figures = figures_of(summary)
-  [
-    summary.cell.name,
-    "{summary.cell.bins}",
-    "{summary.cell.width}",
-    "{depth}",
-    "{summary.spikes}",
-    figures.hz else "",
-    figures.rate_only else "",
-    figures.actual else "",
-    figures.saved_percent else "",
-    if summary.filled_tree { "1" } else { "0" },
-  ]
+// A cell has the same name, counts and figures in both, apart from commas, dashes and units.
+pub proof fn csv_matches_table(summary: Summary, depth: Depth, has_widths: Bool) {
+  spec columns = columns_of(has_widths)
+  spec (shown, saved) = (row(summary, columns), csv_row(summary, depth))
+
+  claim every column: Column { columns.has(column) or (column is :width and not has_widths) }
+  claim shown.size == columns.size == 7 + Int(has_widths) and saved.size == 10
+  claim every at in 0..columns.size { says_the_same(columns[at], shown[at], saved, summary) }
 }
 
-// A cell has the same name, counts and figures in both, apart from commas, dashes and the %.
-pub proof fn csv_matches_table(summary: Summary, depth: Depth) {
-  claim says_the_same(row(summary), csv_row(summary, depth), summary)
+// Whether a row of the CSV agrees with what the table has `shown` in one column.
+spec fn says_the_same(column: Column, shown: Str, saved: [Text], summary: Summary) -> Bool {
+  require saved.size == Field.all.size
+
+  match column {
+    :cell => shown == saved[Int(Field.cell)]
+    :bins => is_same_count(shown, saved[Int(Field.bins)], summary.cell.bins)
+    :width => shown == "{saved[Int(Field.width_ms)]}ms"
+    :spikes => is_same_count(shown, saved[Int(Field.spikes)], summary.spikes)
+    :hz => is_same_figure(shown, saved[Int(Field.hz)], unit: "")
+    :rate_only => is_same_figure(shown, saved[Int(Field.rate_only)], unit: "")
+    :actual => is_same_figure(shown, saved[Int(Field.actual)], unit: "")
+    :saved => is_same_figure(shown, saved[Int(Field.saved_percent)], unit: "%")
+  }
 }
 
-spec fn says_the_same(shown: [Text], saved: [Text], summary: Summary) -> Bool {
-  shown.size == 7
-    and saved.size == 10
-    and saved[0] == shown[0]
-    and shown[1] == summary.cell.bins.with_commas()
-    and saved[1] == "{summary.cell.bins}"
-    and shown[2] == summary.spikes.with_commas()
-    and saved[4] == "{summary.spikes}"
-    and (every at in 3..6 {
-      saved[at + 2] == shown[at] or (saved[at + 2] == "" and shown[at] == "-")
-    })
-    and (shown[6] == "{saved[8]}%" or (saved[8] == "" and shown[6] == "-"))
+spec fn is_same_count(shown: Str, saved: Str, count: Size) -> Bool {
+  shown == count.with_commas() and saved == "{count}"
+}
+
+spec fn is_same_figure(shown: Str, saved: Str, unit: Str) -> Bool {
+  shown == "{saved}{unit}" or (shown == "-" and saved == "")
 }
 
 // The digits that the table and the CSV share. A figure that would divide by zero is none.

@@ -11,24 +11,28 @@ fn report(summaries: [Summary], depth: Depth) -> Text {
   text + tables.finish()
 }
 
+fn row_at_one_ms(cell: Summary) -> List<Text> { row(cell, columns_of(has_widths: false)) }
+
 test "rows, worked by hand" {
   // At even odds each bin costs a bit, and there are two bins to a spike.
-  expect row(summary(2000, 1000, 25)) == ["a", "2,000", "1,000", "500.0", "2.000", "0.200", "90.0%"]
+  expect row_at_one_ms(summary(2000, 1000, 25))
+    == ["a", "2,000", "1,000", "500.0", "2.000", "0.200", "90.0%"]
 
   // The entropy of 1 in 100 is 0.080793 bits a bin. History can cost more than it saves.
-  expect row(summary(1000, 10, 11)) == ["a", "1,000", "10", "10.0", "8.079", "8.800", "-8.9%"]
+  expect row_at_one_ms(summary(1000, 10, 11))
+    == ["a", "1,000", "10", "10.0", "8.079", "8.800", "-8.9%"]
 }
 
 test "a figure that would divide by zero is a dash" {
-  expect row(summary(0, 0, 0)) == ["a", "0", "0", "-", "-", "-", "-"]
-  expect row(summary(10, 0, 1)) == ["a", "10", "0", "0.0", "-", "-", "-"]
-  expect row(summary(8, 8, 1)) == ["a", "8", "8", "1000.0", "0.000", "1.000", "-"]
+  expect row_at_one_ms(summary(0, 0, 0)) == ["a", "0", "0", "-", "-", "-", "-"]
+  expect row_at_one_ms(summary(10, 0, 1)) == ["a", "10", "0", "0.0", "-", "-", "-"]
+  expect row_at_one_ms(summary(8, 8, 1)) == ["a", "8", "8", "1000.0", "0.000", "1.000", "-"]
 }
 
 test "a loss that rounds to zero has no sign" {
   // The rate alone costs 10,000 bytes.
   (code_bytes, saved) = each((9996, "0.0%"), (10_000, "0.0%"), (10_004, "0.0%"), (10_006, "-0.1%"))
-  expect row(summary(80_000, 40_000, code_bytes)).last() == saved
+  expect row_at_one_ms(summary(80_000, 40_000, code_bytes)).last() == saved
 }
 
 test "the report says when a tree filled up" {
