@@ -291,20 +291,7 @@ data Frame { payload: [u8], checksum: u32 }
 fn first_frame(bytes: [u8], earlier: u32) -> Frame? fails Refusal {
   claim never panics
 
-  // A payload is let through only if it's whole, and the checksum after it matches.
-  claim if succeeds and result is some(frame) {
-    bytes.le32(0) == frame.payload.size
-      and bytes.slice(4, 4 + frame.payload.size) == frame.payload
-      and bytes.le32(4 + frame.payload.size) == crc.crc32(earlier, bytes[..4 + frame.payload.size])
-  }
-
-  // And every such frame is let through, unless it's over the limit.
-  claim if bytes.le32(0) is some(size) and size <= max_payload_size and 8 + size <= bytes.size {
-    if bytes.le32(4 + size) == crc.crc32(earlier, bytes[..4 + size]) {
-      succeeds and result is not none
-    }
-  }
-
+  // A frame is let through just if it's whole, is within the limit and has a matching checksum.
   claim (succeeds and result is not none) == starts_with_frame(bytes, earlier)
   claim (succeeds and result is none) == is_too_short(:in_frames, bytes)
   claim if succeeds and result is some(frame) {
