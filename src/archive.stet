@@ -1,23 +1,17 @@
 // Turns a recording into a compressed file and back, a piece at a time.
 //
-// Each cell has a frame for its header, and then one for each block of its bins. Every block is
-// full but the last. The numbers are little-endian.
-//
-//   header  the depth (1 byte), the number of bins (8 bytes), any width and the name
-//   block   the CRC-32 of its spikes' offsets (4 bytes) and the arithmetic code
-//
-// A width is in microseconds (4 bytes). It's there only if it isn't 1 ms, and 128 is then added to
-// the depth. So a file of 1 ms cells is the same as it was before cells had widths.
+// Each cell has a frame for its header (src/cell_header.stet), and then one for each block of its
+// bins. Every block is full but the last. Its frame holds the CRC-32 of its spikes' offsets (4
+// bytes, little-endian), and then the arithmetic code.
 //
 // Blocks are collected in batches, and the cells in a batch are coded side by side, on all cores.
 import bitset { BitSet }
-import cursor
 import ./block { BinCount, Block, Offset }
+import ./cell_header
 import ./context_tree { Depth }
 import ./frames
 import ./predictor { Predictor }
 import ./train_text { Cell, Line }
-import ./width { Micros, Width, one_ms }
 
 // A batch keeps a bit for each bin, so its spikes take 8 MiB at most, however many there are.
 const default_batch_frames = 256
@@ -110,7 +104,7 @@ pub fn Compressor.add_line<E>(edit self, text: [u8], emit: fn(Output) fails E) {
       @batch.push(Packing {
         train: Train(cell, @depth),
         summary: Summary { cell },
-        payloads: [header_of(@depth, cell)],
+        payloads: [cell_header.encode(@depth, cell)],
       })
 
       @frames_in_batch += 1
@@ -285,7 +279,7 @@ fn Decompressor.add_frame(edit self, take payload: List<u8>) {
   if edit @batch.last() is some(open) and not open.train.is_collected() {
     open.payloads.push(payload)
     open.train.collected += open.train.block_bins(open.train.collected)
-  } else if parse_header(payload) is some((depth, cell)) {
+  } else if cell_header.decode(payload) is some((depth, cell)) {
     @batch.push(Unpacking { train: Train(cell, depth) })
   } else {
     @decode_batch()
@@ -311,43 +305,4 @@ fn Decompressor.write_batch<E>(edit self, write: fn([u8]) fails E) {
   if take batch.pop() is some(open) and not open.train.is_collected() {
     @batch = [Unpacking { train: take open.train, is_named: true }]
   }
-}
-
-const width_flag = 128
-
-pub proof fn header_round_trip(depth: Depth, cell: Cell) {
-  claim parse_header(header_of(depth, cell)) == (depth, cell)
-}
-
-fn header_of(depth: Depth, cell: Cell) -> List<u8> {
-  claim result.le64(1) == u64(cell.bins)
-  claim if cell.width == one_ms {
-    result.size == 9 + cell.name.size and result[0] == depth and result[9..] == cell.name.bytes
-  } else {
-    result.size == 13 + cell.name.size
-      and result[0] == depth + width_flag
-      and result.le32(9) == u32(cell.width.micros)
-      and result[13..] == cell.name.bytes
-  }
-
-  has_width = cell.width != one_ms
-  var header: List<u8> = [u8(if has_width { depth + width_flag } else { depth })]
-  header.put_le64(u64(cell.bins))
-  if has_width { header.put_le32(u32(cell.width.micros)) }
-  header.extend(cell.name)
-  header
-}
-
-fn parse_header(payload: [u8]) -> (Depth, Cell)? {
-  var fields = cursor.new(payload)
-  (first, bins) = (fields.u8(), fields.le64()) catch _ { return none }
-  var bin_width = one_ms
-  if first >= width_flag {
-    micros = fields.le32() catch _ { return none }
-    bin_width = Width { micros: try Micros.of(micros) }
-    if bin_width == one_ms { return none }
-  }
-
-  name = try train_text.parse_name(fields.rest)
-  (try Depth.of(first % width_flag), Cell { name, bins: try Size.of(bins), width: bin_width })
 }

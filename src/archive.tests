@@ -1,4 +1,5 @@
 import sim
+import ./width { Width, one_ms }
 
 fn compress(
   text: Str,
