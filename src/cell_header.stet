@@ -6,7 +6,8 @@
 //   4 bytes   the width in microseconds, only if it isn't 1 ms
 //   the rest  the name
 //
-// So a file of 1 ms cells is the same as it was before cells had widths.
+// So a file of 1 ms cells is the same as it was before cells had widths. A program from then
+// refuses any other cell, as damaged.
 import cursor
 import ./context_tree { Depth }
 import ./train_text { Cell }
