@@ -27,8 +27,8 @@ pub fn Report.finish(take self) -> Text { table_of(@summaries, @depth) }
 fn table_of(summaries: [Summary], depth: Depth) -> Text {
   var text = "Bits per spike, from the firing rate only, and with {depth.with_noun("bin", "bins")} of history:\n\n"
   columns = columns_of(has_widths: summaries.any(summary => summary.cell.width != one_ms))
-  headings: List<Text> = columns.map(column => copy column.heading)
-  rows = [headings] + summaries.map(summary => row(summary, columns))
+  var rows: List<List<Text>> = [columns.map(column => copy column.heading)]
+  for summary in summaries { rows.push(row(summary, columns)) }
   text.add(unicode.format_table(rows, columns.map(column => column.align)))
   for summary in summaries {
     if summary.filled_tree {
@@ -59,10 +59,10 @@ fn row(summary: Summary, columns: [Column]) -> List<Text> {
     :bins => summary.cell.bins.with_commas()
     :width => "{summary.cell.width}ms"
     :spikes => summary.spikes.with_commas()
-    :hz => figures.hz else "-"
-    :rate_only => figures.rate_only else "-"
-    :actual => figures.actual else "-"
-    :saved => figures.saved_percent.map(percent => "{percent}%") else "-"
+    :hz => figures.hz.digits() else "-"
+    :rate_only => figures.rate_only.digits() else "-"
+    :actual => figures.actual.digits() else "-"
+    :saved => figures.saved_percent.digits().map(percent => "{percent}%") else "-"
   })
 }
 
@@ -92,10 +92,10 @@ fn csv_row(summary: Summary, depth: Depth) -> List<Text> {
     :width_ms => "{summary.cell.width}"
     :depth => "{depth}"
     :spikes => "{summary.spikes}"
-    :hz => figures.hz else ""
-    :rate_only => figures.rate_only else ""
-    :actual => figures.actual else ""
-    :saved_percent => figures.saved_percent else ""
+    :hz => figures.hz.digits() else ""
+    :rate_only => figures.rate_only.digits() else ""
+    :actual => figures.actual.digits() else ""
+    :saved_percent => figures.saved_percent.digits() else ""
     :tree_full => if summary.filled_tree { "1" } else { "0" }
   })
 }
@@ -142,8 +142,8 @@ spec fn is_same_figure(shown: Str, saved: Str, unit: Str) -> Bool {
   shown == "{saved}{unit}" or (shown == "-" and saved == "")
 }
 
-// The digits that the table and the CSV share. A figure that would divide by zero is none.
-data Figures { hz: Text?, rate_only: Text?, actual: Text?, saved_percent: Text? }
+// The figures that the table and the CSV share.
+data Figures { hz: Ratio, rate_only: Ratio, actual: Ratio, saved_percent: Ratio }
 
 fn figures_of(summary: Summary) -> Figures {
   bins = summary.cell.bins
@@ -151,14 +151,14 @@ fn figures_of(summary: Summary) -> Figures {
   rate_only = rate_only_bits(bins, spikes)
   actual = 8.0 * F64(summary.code_bytes)
   Figures {
-    hz: ratio(
-      F64(spikes) * F64(micros_per_second),
-      F64(bins) * F64(summary.cell.width.micros),
+    hz: Ratio {
+      amount: F64(spikes) * F64(micros_per_second),
+      per: F64(bins) * F64(summary.cell.width.micros),
       places: 1,
-    ),
-    rate_only: ratio(rate_only, F64(spikes), places: 3),
-    actual: ratio(actual, F64(spikes), places: 3),
-    saved_percent: ratio(100.0 * (rate_only - actual), rate_only, places: 1),
+    },
+    rate_only: Ratio { amount: rate_only, per: F64(spikes), places: 3 },
+    actual: Ratio { amount: actual, per: F64(spikes), places: 3 },
+    saved_percent: Ratio { amount: 100.0 * (rate_only - actual), per: rate_only, places: 1 },
   }
 }
 
@@ -172,9 +172,12 @@ fn outcome_bits(times: Int, bins: Size) -> F64 {
   if times == 0 { 0.0 } else { F64(times) * (F64(bins) / F64(times)).log2() }
 }
 
-// A silent cell has no cost per spike. A figure that rounds to zero has no sign.
-fn ratio(amount: F64, per: F64, places: Int) -> Text? {
-  if per == 0.0 { return none }
-  figure = (amount / per).to_fixed(places)
+data Ratio { amount: F64, per: F64, places: Int }
+
+// This is none if it would divide by zero, as a silent cell's cost per spike would. A figure that
+// rounds to zero has no sign.
+fn Ratio.digits(self) -> Text? {
+  if @per == 0.0 { return none }
+  figure = (@amount / @per).to_fixed(@places)
   if figure.to_float() == 0.0 { figure.trim_prefix("-") } else { figure }
 }
