@@ -103,6 +103,7 @@ test "whatever fails, the output is the old one or the new one" with scenarios {
 // They're replaced one after the other, so a kill can come between them.
 test "whatever fails, the CSV and the compressed file are each the old one or the new one"
     with scenarios {
+  set_time_limit(120s)
   with_tool_that_warns(() => {
     write_file("csv", old_csv)
     check_all_or_nothing("compress in -o old --csv csv", ignored_files: [each("csv", "old")])
